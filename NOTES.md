@@ -1,0 +1,28 @@
+# Notes
+
+## Open questions about the spec
+1. **How far is a hinge cup from a shelf-pin hole, when one is in the door and the other in the
+   side?** The planner counts only the difference in height, with the door hung. The hinge's arm
+   runs back from the cup across the row, so a shelf at that height would foul it. No straight-line
+   measure is shorter, so this refuses whatever one of those would.
+2. **Is the clearance between centres or between edges?** Between edges, which is the stricter. A
+   gap of exactly the clearance is accepted.
+3. **May a plate screw go into a shelf-pin hole,** as it does in many shops? The spec's rule says
+   no, so it's refused. A tall cabinet could then have no shelves on both sides of a middle hinge,
+   so a cabinet may have several shelf ranges.
+4. **What is the overlay measured from?** From the opening: it's how far the door covers the top
+   and bottom panels. It sets the door's height and where the cups are on it. It doesn't move a cup
+   toward or away from the door's edge, which depends on the make of hinge and is a setting.
+5. **What does the boring machine read?** The spec gives no format, so README.md defines one.
+
+## Rules that must always hold
+1. Every shelf-pin hole is on the 32 mm grid from the system line, in whole tenths of a millimetre.
+2. No hinge cup or plate screw is closer to a shelf-pin hole than the clearance. A job that breaks
+   this is refused, and the refusal names both holes.
+3. The machine is never told to spoil a part, by a hole that runs off its edge or through it.
+4. A door's cups line up with the plates on its side.
+5. A revision that was saved reads back the same, whatever crashes, and none is ever half saved.
+6. A job's revisions are numbered 1, 2, 3 and so on, with no gap and no number used twice.
+7. The differences between two revisions leave out no hole that changed.
+
+## Other rules
