@@ -26,3 +26,5 @@
 7. The differences between two revisions leave out no hole that changed.
 
 ## Other rules
+- A length is 0 to 10,000 mm. One with a second decimal place is refused, and never rounded.
+- A job file with an unknown field, or with two cabinets of one name, is refused.

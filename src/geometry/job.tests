@@ -1,0 +1,37 @@
+const base = `"height": 720, "depth": 560.5, "shelves": [], "overlay": 16, "hinges": 2`
+
+fn job_file(cabinet: Str = base, name: Str = "base", settings: Str = "") -> Text {
+  `{"settings": {` + settings + `}, "cabinets": {"` + name + `": {` + cabinet + `}}}`
+}
+
+fn complaint(source: Str) -> Text {
+  _ = parse(source) catch e { return e.message }
+  "accepted"
+}
+
+test "a job is read in tenths of a millimetre, with the usual settings" {
+  job = parse(job_file())
+  expect job.settings == Settings {}
+  expect job.cabinets["base"].depth.units == 5605
+}
+
+test "a mistake is refused, with its place" {
+  expect complaint(job_file(base.replace("560.5", "560.55")))
+    == "cabinets.base.depth: must have at most 1 digits after the point"
+  expect complaint(job_file(base.replace("720", each("-720", "10000.1"))))
+    == "cabinets.base.height: must be 0 to 10000"
+  expect complaint(job_file(base.replace("[]", `[{"from": 300, "to": 200}]`)))
+    == "cabinets.base.shelves[0]: from can't be above to"
+  expect complaint(job_file(base.replace(`, "hinges": 2`, ""))) == "cabinets.base.hinges: is needed"
+  expect complaint(job_file(name: each("base 1", "", "a/b"))).contains("must be one word")
+  expect complaint(job_file(settings: `"clearence": 20`)).ends_with("Did you mean clearance?")
+  expect complaint(job_file(settings: `"thickness": 13`))
+    == "settings: hole_depth must be more than 0 and less than thickness"
+  expect complaint(job_file().replace(`{"base"`, `{"base": {` + base + `}, "base"`))
+    == "cabinets.base: appears twice"
+}
+
+test "a job that's written reads back" (settings: Settings, cabinet: Cabinet) {
+  job = Job { settings, cabinets: Map.of_pairs([("base", cabinet)]) }
+  expect parse(job.file_text()) == job
+}
