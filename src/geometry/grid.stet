@@ -1,0 +1,43 @@
+// Heights on the 32 mm grid, which runs both up and down from the system line.
+import ./job { Length, Mm, ShelfRange }
+
+pub const pitch: Mm = 32
+
+pub spec fn is_on_grid(system_line: Mm, y: Mm) -> Bool { (y.units - system_line.units) % 320 == 0 }
+
+pub spec fn is_in_range(ranges: [ShelfRange], y: Mm) -> Bool {
+  any range in ranges { range.from <= y <= range.to }
+}
+
+// Returns the grid's heights that are in one of the ranges, from the bottom up.
+pub fn heights_in(system_line: Length, ranges: [ShelfRange]) -> List<Mm> {
+  claim every y in result { is_on_grid(system_line, y) and is_in_range(ranges, y) }
+  claim every y: Mm {
+    if is_on_grid(system_line, y) and is_in_range(ranges, y) { result.has(y) }
+  }
+
+  top = ranges.map(range => range.to).max() else return []
+  var heights = List<Mm>(), y: Mm = system_line % pitch
+  while y <= top {
+    invariant is_on_grid(system_line, y)
+    invariant every below: Mm {
+      if below < y and is_on_grid(system_line, below) and is_in_range(ranges, below) {
+        heights.has(below)
+      }
+    }
+
+    if ranges.any(range => range.from <= y <= range.to) { heights.push(y) }
+    y += pitch
+  }
+
+  heights
+}
+
+// Returns the height nearest to `y` that's halfway between two grid lines, or the lower of two
+// that are equally near.
+pub fn nearest_midpoint(system_line: Length, y: Length) -> Mm {
+  claim is_on_grid(system_line, result - 16) and y - 16 <= result < y + 16
+
+  line_above = system_line + pitch * (y - system_line).units.ceil_div(pitch.units)
+  line_above - 16
+}
