@@ -28,3 +28,7 @@
 ## Other rules
 - A length is 0 to 10,000 mm. One with a second decimal place is refused, and never rounded.
 - A job file with an unknown field, or with two cabinets of one name, is refused.
+- Hinges are spread evenly between the hinge offsets, and a single one goes in the middle. Each
+  then moves to the nearest point halfway between two grid lines, or the lower one in a tie.
+- A cabinet is refused if a shelf range runs past its top or has no grid line in it, if its two pin
+  rows would touch or cross, or if two of its cups would.

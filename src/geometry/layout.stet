@@ -1,0 +1,82 @@
+// Where a cabinet's holes go. Whether they're safe to bore there is decided in plan.stet.
+import ./grid
+import ./job { Cabinet, Length, Mm, Settings, ShelfRange }
+import ./part { Hole, HoleKind, Part, PartKind }
+import ./refusal { Refusal }
+
+// Returns the cabinet's two sides, and then its doors.
+pub fn lay_out(settings: Settings, cabinet: Cabinet) -> List<Part> fails Refusal {
+  pins = pin_holes(settings, cabinet)
+  hinges = hinge_heights(settings, cabinet)
+  left = if cabinet.hinged is :left | :both { hinges[..] } else { [] }
+  right = if cabinet.hinged is :right | :both { hinges[..] } else { [] }
+
+  var parts: List<Part> = [
+    side(:left_side, settings, cabinet, pins, left),
+    side(:right_side, settings, cabinet, pins, right),
+  ]
+  if not left.is_empty() { parts.push(door(:left_door, settings, cabinet, left)) }
+  if not right.is_empty() { parts.push(door(:right_door, settings, cabinet, right)) }
+  parts
+}
+
+fn hole(kind: HoleKind, settings: Settings, x: Mm, y: Mm) -> Hole {
+  Hole { kind, x, y, diameter: kind.diameter, depth: settings.hole_depth }
+}
+
+// Returns a side's front row, and then its back row.
+fn pin_holes(settings: Settings, cabinet: Cabinet) -> List<Hole> fails Refusal {
+  for range in cabinet.shelves {
+    if range.to > cabinet.height { fail Refusal.range_above_top(range) }
+    if grid.heights_in(settings.system_line, [range]).is_empty() {
+      fail Refusal.range_misses_grid(range)
+    }
+  }
+
+  heights = grid.heights_in(settings.system_line, cabinet.shelves)
+  front: Mm = settings.setback
+  back = cabinet.depth - settings.setback
+  if not heights.is_empty() and back - front <= HoleKind.pin.diameter { fail Refusal.rows_meet }
+
+  heights.map(y => hole(:pin, settings, front, y)) + heights.map(y => hole(:pin, settings, back, y))
+}
+
+// Returns the heights of the hinges' centres on the side, from the bottom up. Each is halfway
+// between two grid lines, so that its plate's two screws are on the grid.
+fn hinge_heights(settings: Settings, cabinet: Cabinet) -> List<Mm> fails Refusal {
+  var heights = List<Mm>()
+  for index in 0..cabinet.hinges {
+    ideal = evenly_spaced(settings, cabinet, index) else fail Refusal.hinges_crowded
+    height = grid.nearest_midpoint(settings.system_line, ideal)
+    if heights.last() is some(below) and height - below <= HoleKind.cup.diameter {
+      fail Refusal.hinges_crowded
+    }
+
+    heights.push(height)
+  }
+
+  heights
+}
+
+// Returns none if the hinge would be below the cabinet.
+fn evenly_spaced(settings: Settings, cabinet: Cabinet, index: Size) -> Length? {
+  if cabinet.hinges == 1 { return cabinet.height.div(2, :down) }
+  span = cabinet.height - settings.hinge_offset * 2
+  Length.of(settings.hinge_offset + (span * index).div(cabinet.hinges - 1, :down))
+}
+
+fn side(kind: PartKind, settings: Settings, cabinet: Cabinet, pins: [Hole], hinges: [Mm]) -> Part {
+  var holes = copy pins
+  for y in hinges {
+    holes.push(hole(:plate, settings, settings.plate_setback, y - 16))
+    holes.push(hole(:plate, settings, settings.plate_setback, y + 16))
+  }
+
+  Part { kind, height: cabinet.height, width: cabinet.depth, bottom: 0, holes }
+}
+
+fn door(kind: PartKind, settings: Settings, cabinet: Cabinet, hinges: [Mm]) -> Part {
+  bottom = settings.thickness - cabinet.overlay
+  holes = hinges.map(y => hole(:cup, settings, settings.cup_inset, y - bottom))
+  Part { kind, height: cabinet.height - bottom * 2, width: none, bottom, holes }
+}

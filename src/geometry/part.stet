@@ -1,0 +1,32 @@
+// The parts of a cabinet, and the holes that are bored in them.
+pub module
+
+import bytes { Bytes }
+import ./job { Mm }
+
+pub table HoleKind | diameter: Mm | noun: Str {
+  pin              | 5            | "shelf-pin hole"
+  plate            | 5            | "plate screw"
+  cup              | 35           | "hinge cup"
+}
+
+// `x` is measured from a side's front edge or a door's hinged edge, and `y` from the part's bottom
+// edge. A hole carries its own size, so that a saved one outlasts a change to the table above.
+pub data Hole { kind: HoleKind, x: Mm, y: Mm, diameter: Mm, depth: Mm }
+
+pub table PartKind | label: Str {
+  left_side        | "left-side"
+  right_side       | "right-side"
+  left_door        | "left-door"
+  right_door       | "right-door"
+}
+
+pub data Part {
+  kind: PartKind,
+  height: Mm,
+  width: Mm?,  // A job doesn't give a door's width.
+  bottom: Mm,  // how far its bottom edge is above the cabinet's
+  holes: List<Hole>,
+}
+
+pub Part is Bytes
