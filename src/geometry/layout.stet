@@ -2,10 +2,14 @@
 import ./grid
 import ./job { Cabinet, Length, Mm, Settings, ShelfRange }
 import ./part { Hole, HoleKind, Part, PartKind }
+import ./promises
 import ./refusal { Refusal }
 
 // Returns the cabinet's two sides, and then its doors.
 pub fn lay_out(settings: Settings, cabinet: Cabinet) -> List<Part> fails Refusal {
+  claim if succeeds { promises.pins_are_on_grid(settings, cabinet, result) }
+  claim if succeeds { promises.none_goes_through(settings, result) }
+
   pins = pin_holes(settings, cabinet)
   hinges = hinge_heights(settings, cabinet)
   left = if cabinet.hinged is :left | :both { hinges[..] } else { [] }

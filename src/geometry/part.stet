@@ -30,3 +30,17 @@ pub data Part {
 }
 
 pub Part is Bytes
+
+// Whether the whole of the hole is inside the part's edges.
+pub fn Part.holds(self, hole: Hole) -> Bool {
+  fits_between(hole.y, hole.diameter, @height) and fits_between(hole.x, hole.diameter, @width)
+}
+
+fn fits_between(centre: Mm, diameter: Mm, far_edge: Mm?) -> Bool {
+  if far_edge is some(edge) and (edge - centre) * 2 <= diameter { return false }
+  centre * 2 > diameter
+}
+
+pub fn Hole.description(self, part: PartKind) -> Text {
+  "the {@kind.noun} at x={@x} y={@y} on {part.label}"
+}

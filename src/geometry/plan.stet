@@ -1,0 +1,60 @@
+// Turns a job into boring patterns, or says why it can't be bored.
+pub module
+
+import bytes { Bytes }
+import ./job { Cabinet, Job, Name, Settings }
+import ./layout
+import ./part { Part }
+import ./promises
+import ./refusal { Refusal }
+
+// A job and each cabinet's parts. Only `plan_job` can make one, so only a job that has passed its
+// checks can be printed or saved.
+pub type Plan { pub readonly job: Job, pub readonly parts: Map<Name, List<Part>> }
+
+pub Plan is Bytes
+pub Plan is Equal
+
+// Has every cabinet that was refused, so that the designer can mend them all at once.
+pub data JobRefused { cabinets: List<(Name, Refusal)> }
+
+pub fn plan_job(job: Job) -> Plan fails JobRefused {
+  claim if succeeds {
+    result.job == job and every name, cabinet in job.cabinets {
+      result.parts.get(name) is some(parts) and promises.is_sound(job.settings, cabinet, parts)
+    }
+  }
+
+  claim if succeeds {
+    every name, _ in result.parts { job.cabinets.has(name) }
+  }
+
+  var planned = Map<Name, List<Part>>(), refused = List<(Name, Refusal)>()
+  for name, cabinet in job.cabinets {
+    planned[name] = plan_cabinet(job.settings, cabinet) catch refusal {
+      refused.push((name, refusal))
+      continue
+    }
+  }
+
+  if not refused.is_empty() { fail JobRefused { cabinets: refused } }
+  Plan { job, parts: planned }
+}
+
+fn plan_cabinet(settings: Settings, cabinet: Cabinet) -> List<Part> fails Refusal {
+  claim if succeeds { promises.is_sound(settings, cabinet, result) }
+
+  parts = layout.lay_out(settings, cabinet)
+  check_edges(parts)
+  parts
+}
+
+fn check_edges(parts: [Part]) fails Refusal {
+  claim succeeds == promises.no_edge_is_broken(parts)
+
+  for part in parts {
+    for hole in part.holes {
+      if not part.holds(hole) { fail Refusal.off_edge(part.kind, hole) }
+    }
+  }
+}
