@@ -32,3 +32,5 @@
   then moves to the nearest point halfway between two grid lines, or the lower one in a tie.
 - A cabinet is refused if a shelf range runs past its top or has no grid line in it, if its two pin
   rows would touch or cross, or if two of its cups would.
+- One refused cabinet refuses the whole job. The refusal lists every such cabinet, and each cup or
+  screw that's too close, with the nearest pin hole.

@@ -14,11 +14,11 @@ pub table HoleKind | diameter: Mm | noun: Str {
 // edge. A hole carries its own size, so that a saved one outlasts a change to the table above.
 pub data Hole { kind: HoleKind, x: Mm, y: Mm, diameter: Mm, depth: Mm }
 
-pub table PartKind | label: Str {
-  left_side        | "left-side"
-  right_side       | "right-side"
-  left_door        | "left-door"
-  right_door       | "right-door"
+pub table PartKind | label: Str   | is_left: Bool {
+  left_side        | "left-side"  | true
+  right_side       | "right-side" | false
+  left_door        | "left-door"  | true
+  right_door       | "right-door" | false
 }
 
 pub data Part {

@@ -2,6 +2,7 @@
 pub module
 
 import bytes { Bytes }
+import ./clearance
 import ./job { Cabinet, Job, Name, Settings }
 import ./layout
 import ./part { Part }
@@ -46,6 +47,8 @@ fn plan_cabinet(settings: Settings, cabinet: Cabinet) -> List<Part> fails Refusa
 
   parts = layout.lay_out(settings, cabinet)
   check_edges(parts)
+  collisions = clearance.collisions(parts, settings.clearance)
+  if not collisions.is_empty() { fail Refusal.too_close(collisions, settings.clearance) }
   parts
 }
 

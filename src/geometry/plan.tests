@@ -9,7 +9,7 @@ const base = Cabinet {
 }
 
 fn verdict(cabinet: Cabinet, settings: Settings = Settings {}) -> Text {
-  _ = plan_cabinet(settings, cabinet) catch refusal { return refusal.message() }
+  _ = plan_cabinet(settings, cabinet) catch refusal { return refusal.reasons().join("\n") }
   "accepted"
 }
 
@@ -21,6 +21,43 @@ test "a hole that reaches an edge of its part is refused" {
   expect verdict(base, Settings { cup_inset: 17.5 })
     == "the hinge cup at x=17.5 y=78.0 on left-door would break the part's edge"
   expect verdict(base, Settings { plate_setback: 557.4, cup_inset: 17.6 }) == "accepted"
+}
+
+test "a hinge in a pin row is refused, and each line names both holes" {
+  expect verdict(Cabinet { ..base, hinges: 3, hinged: :right }) == """
+    the plate screw at x=37.0 y=352.0 on right-side is closer than 5.0 mm to the shelf-pin hole at x=37.0 y=352.0 on right-side
+    the plate screw at x=37.0 y=384.0 on right-side is closer than 5.0 mm to the shelf-pin hole at x=37.0 y=384.0 on right-side
+    the hinge cup at x=22.5 y=366.0 on right-door is closer than 5.0 mm to the shelf-pin hole at x=37.0 y=352.0 on right-side
+    """
+}
+
+test "shelves can go above and below a middle hinge" {
+  shelves: List<ShelfRange> = [ShelfRange { from: 128, to: 320 }, ShelfRange { from: 416, to: 576 }]
+  expect verdict(Cabinet { ..base, hinges: 3, shelves }) == "accepted"
+}
+
+// The lowest hinge is at 80, with its upper screw at 96.
+const low_pin = Cabinet { ..base, shelves: [ShelfRange { from: 128, to: 128 }] }
+
+test "a screw may be exactly the clearance from a pin hole, edge to edge" {
+  expect verdict(low_pin, Settings { clearance: 27 }) == "accepted"
+  expect verdict(low_pin, Settings { clearance: 27.1 })
+    == "the plate screw at x=37.0 y=96.0 on left-side is closer than 27.1 mm to the shelf-pin hole at x=37.0 y=128.0 on left-side"
+}
+
+test "a screw's distance is measured on the slant, and to the back row too" {
+  level_pin = Cabinet { ..base, shelves: [ShelfRange { from: 96, to: 96 }], depth: 100 }
+  expect verdict(level_pin, Settings { plate_setback: 60 }).contains("pin hole at x=63.0 y=96.0")
+
+  // The screw is 24 across and 32 up from the pin hole, so their centres are 40 apart.
+  expect not verdict(low_pin, Settings { setback: 61, clearance: 35 }).contains("screw")
+  expect verdict(low_pin, Settings { setback: 61, clearance: 35.1 }).contains("screw")
+}
+
+test "a cup is measured by its height on the hung door, wherever the row is" {
+  cabinet = Cabinet { ..low_pin, overlay: each(0, 16, 40) }
+  expect verdict(cabinet, Settings { setback: 100, clearance: 28 }) == "accepted"
+  expect verdict(cabinet, Settings { setback: 100, clearance: 28.1 }).starts_with("the hinge cup")
 }
 
 test "a job is refused whole, with each cabinet that's at fault" {

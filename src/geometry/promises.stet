@@ -1,17 +1,21 @@
 // The terms that the planner's claims are stated in. They're written from SPEC.md and NOTES.md, in
 // tenths of a millimetre, and call nothing that they judge.
+import ./clearance { Collision }
 import ./grid { is_in_range, is_on_grid }
-import ./job { Cabinet, Settings }
+import ./job { Cabinet, Mm, Settings }
 import ./part { Hole, Part }
 
 // All that's promised of a cabinet's parts.
 pub spec fn is_sound(settings: Settings, cabinet: Cabinet, parts: [Part]) -> Bool {
   pins_are_on_grid(settings, cabinet, parts)
+    and keeps_clearance(parts, settings.clearance)
     and no_edge_is_broken(parts)
     and none_goes_through(settings, parts)
 }
 
 spec fn is_side(part: Part) -> Bool { part.kind is :left_side | :right_side }
+
+spec fn is_on_left(part: Part) -> Bool { part.kind is :left_side | :left_door }
 
 // Each pin hole is in one of the two rows, on the grid and in a shelf range.
 pub spec fn pins_are_on_grid(settings: Settings, cabinet: Cabinet, parts: [Part]) -> Bool {
@@ -25,6 +29,39 @@ pub spec fn pins_are_on_grid(settings: Settings, cabinet: Cabinet, parts: [Part]
       }
     }
   }
+}
+
+pub spec fn keeps_clearance(parts: [Part], clearance: Mm) -> Bool {
+  every part in parts {
+    every side in parts { are_clear(part, side, clearance) }
+  }
+}
+
+pub spec fn are_clear(part: Part, side: Part, clearance: Mm) -> Bool {
+  every hole in part.holes {
+    every pin in side.holes { not collide(part, hole, side, pin, clearance) }
+  }
+}
+
+// The collision names a hole in each of these parts, and those two do collide.
+pub spec fn is_between(part: Part, side: Part, clearance: Mm, found: Collision) -> Bool {
+  found.part == part.kind
+    and found.side == side.kind
+    and part.holes.has(found.hole)
+    and side.holes.has(found.pin)
+    and collide(part, found.hole, side, found.pin, clearance)
+}
+
+// A cup or a screw has its edge less than the clearance from that of a pin hole, on its own side of
+// the assembled cabinet.
+pub spec fn collide(part: Part, hole: Hole, side: Part, pin: Hole, clearance: Mm) -> Bool {
+  rise = part.bottom.units + hole.y.units - side.bottom.units - pin.y.units
+  run = if hole.kind is :cup { 0 } else { hole.x.units - pin.x.units }
+  reach = hole.diameter.units + pin.diameter.units + 2 * clearance.units
+  hole.kind is :cup | :plate
+    and pin.kind is :pin
+    and is_on_left(part) == is_on_left(side)
+    and 4 * (rise * rise + run * run) < reach * reach
 }
 
 // The hole leaves wood on every side of it.

@@ -1,7 +1,8 @@
 // Why a cabinet can't be bored, in the designer's words.
 pub module
 
-import ./job { ShelfRange }
+import ./clearance { Collision }
+import ./job { Mm, ShelfRange }
 import ./part { Hole, PartKind }
 
 pub type Refusal =
@@ -10,13 +11,22 @@ pub type Refusal =
   | rows_meet
   | hinges_crowded
   | off_edge(PartKind, Hole)
+  | too_close(List<Collision>, clearance: Mm)
 
-pub fn Refusal.message(self) -> Text {
+// Returns a line for each fault.
+pub fn Refusal.reasons(self) -> List<Text> {
   match self {
-    :range_above_top(range) => "the shelf range {range.from} to {range.to} runs past the top"
-    :range_misses_grid(range) => "the shelf range {range.from} to {range.to} has no grid line in it"
-    :rows_meet => "it's too shallow for a front and a back row of pins at this setback"
-    :hinges_crowded => "it's too short for that many hinges at this hinge offset"
-    :off_edge(part, hole) => "{hole.description(part)} would break the part's edge"
+    :range_above_top(range) => ["the shelf range {range.from} to {range.to} runs past the top"]
+    :range_misses_grid(range) => ["the shelf range {range.from} to {range.to} has no grid line"]
+    :rows_meet => ["it's too shallow for a front and a back row of pins at this setback"]
+    :hinges_crowded => ["it's too short for that many hinges at this hinge offset"]
+    :off_edge(part, hole) => ["{hole.description(part)} would break the part's edge"]
+    :too_close(collisions, clearance) => collisions.map(found => describe(found, clearance))
   }
+}
+
+fn describe(found: Collision, clearance: Mm) -> Text {
+  hinge = found.hole.description(found.part)
+  pin = found.pin.description(found.side)
+  "{hinge} is closer than {clearance} mm to {pin}"
 }
