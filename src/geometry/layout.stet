@@ -8,6 +8,8 @@ import ./refusal { Refusal }
 // Returns the cabinet's two sides, and then its doors.
 pub fn lay_out(settings: Settings, cabinet: Cabinet) -> List<Part> fails Refusal {
   claim if succeeds { promises.pins_are_on_grid(settings, cabinet, result) }
+  claim if succeeds { promises.no_pin_is_missing(settings, cabinet, result) }
+  claim if succeeds { promises.cups_meet_plates(settings, result) }
   claim if succeeds { promises.none_goes_through(settings, result) }
 
   pins = pin_holes(settings, cabinet)
@@ -30,6 +32,11 @@ fn hole(kind: HoleKind, settings: Settings, x: Mm, y: Mm) -> Hole {
 
 // Returns a side's front row, and then its back row.
 fn pin_holes(settings: Settings, cabinet: Cabinet) -> List<Hole> fails Refusal {
+  claim if succeeds { promises.has_both_rows(settings, cabinet, result) }
+  claim if succeeds {
+    every pin in result { pin.kind is :pin }
+  }
+
   for range in cabinet.shelves {
     if range.to > cabinet.height { fail Refusal.range_above_top(range) }
     if grid.heights_in(settings.system_line, [range]).is_empty() {
@@ -70,6 +77,10 @@ fn evenly_spaced(settings: Settings, cabinet: Cabinet, index: Size) -> Length? {
 }
 
 fn side(kind: PartKind, settings: Settings, cabinet: Cabinet, pins: [Hole], hinges: [Mm]) -> Part {
+  claim every pin in pins { result.holes.has(pin) }
+  claim every bored in result.holes { pins.has(bored) or bored.kind is :plate }
+  claim every y in hinges { promises.has_plate(settings, result.holes, y.units) }
+
   var holes = copy pins
   for y in hinges {
     holes.push(hole(:plate, settings, settings.plate_setback, y - 16))
@@ -80,6 +91,8 @@ fn side(kind: PartKind, settings: Settings, cabinet: Cabinet, pins: [Hole], hing
 }
 
 fn door(kind: PartKind, settings: Settings, cabinet: Cabinet, hinges: [Mm]) -> Part {
+  claim every cup in result.holes { hinges.has(result.bottom + cup.y) }
+
   bottom = settings.thickness - cabinet.overlay
   holes = hinges.map(y => hole(:cup, settings, settings.cup_inset, y - bottom))
   Part { kind, height: cabinet.height - bottom * 2, width: none, bottom, holes }

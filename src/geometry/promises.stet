@@ -3,11 +3,13 @@
 import ./clearance { Collision }
 import ./grid { is_in_range, is_on_grid }
 import ./job { Cabinet, Mm, Settings }
-import ./part { Hole, Part }
+import ./part { Hole, HoleKind, Part }
 
 // All that's promised of a cabinet's parts.
 pub spec fn is_sound(settings: Settings, cabinet: Cabinet, parts: [Part]) -> Bool {
   pins_are_on_grid(settings, cabinet, parts)
+    and no_pin_is_missing(settings, cabinet, parts)
+    and cups_meet_plates(settings, parts)
     and keeps_clearance(parts, settings.clearance)
     and no_edge_is_broken(parts)
     and none_goes_through(settings, parts)
@@ -29,6 +31,48 @@ pub spec fn pins_are_on_grid(settings: Settings, cabinet: Cabinet, parts: [Part]
       }
     }
   }
+}
+
+// Both sides have a hole in each row, on every grid line that's in a shelf range.
+pub spec fn no_pin_is_missing(settings: Settings, cabinet: Cabinet, parts: [Part]) -> Bool {
+  parts.size >= 2
+    and parts[0].kind is :left_side
+    and parts[1].kind is :right_side
+    and has_both_rows(settings, cabinet, parts[0].holes)
+    and has_both_rows(settings, cabinet, parts[1].holes)
+}
+
+pub spec fn has_both_rows(settings: Settings, cabinet: Cabinet, holes: [Hole]) -> Bool {
+  every y: Mm {
+    if is_on_grid(settings.system_line, y) and is_in_range(cabinet.shelves, y) {
+      has_hole(holes, :pin, settings.setback.units, y.units)
+        and has_hole(holes, :pin, cabinet.depth.units - settings.setback.units, y.units)
+    }
+  }
+}
+
+pub spec fn has_hole(holes: [Hole], kind: HoleKind, x: Int, y: Int) -> Bool {
+  any hole in holes {
+    hole.kind == kind and hole.x.units == x and hole.y.units == y
+  }
+}
+
+// Each cup of a hung door has a plate screw 16 mm above it and another 16 mm below, on the side
+// that the door hangs from.
+pub spec fn cups_meet_plates(settings: Settings, parts: [Part]) -> Bool {
+  parts.size >= 2 and every door in parts {
+    every cup in door.holes {
+      if cup.kind is :cup {
+        side = if is_on_left(door) { parts[0] } else { parts[1] }
+        has_plate(settings, side.holes, door.bottom.units + cup.y.units - side.bottom.units)
+      }
+    }
+  }
+}
+
+pub spec fn has_plate(settings: Settings, holes: [Hole], centre: Int) -> Bool {
+  has_hole(holes, :plate, settings.plate_setback.units, centre - 160)
+    and has_hole(holes, :plate, settings.plate_setback.units, centre + 160)
 }
 
 pub spec fn keeps_clearance(parts: [Part], clearance: Mm) -> Bool {
