@@ -5,3 +5,4 @@ limits src/main.stet
   may read args
 
 folder src/geometry restricted
+folder src/command restricted

@@ -1,0 +1,28 @@
+// The boring machine's line format, which README.md describes.
+pub module
+
+import geometry/part { Hole, Part }
+import geometry/plan { Plan }
+
+// Returns the pattern of every part of the job.
+pub fn patterns(plan: Plan) -> Text {
+  var text = ""
+  for cabinet, parts in plan.parts {
+    for part in parts {
+      text.add("{part_line(cabinet, part)}\n")
+      for hole in part.holes { text.add("{hole_line(hole)}\n") }
+      text.add("END {part.holes.size}\n")
+    }
+  }
+
+  text
+}
+
+pub fn part_line(cabinet: Str, part: Part) -> Text {
+  width = part.width.map(width => "{width}") else "-"
+  "PART {cabinet} {part.kind.label} {part.height} {width}"
+}
+
+pub fn hole_line(hole: Hole) -> Text {
+  "HOLE {hole.kind.name} {hole.x} {hole.y} {hole.diameter} {hole.depth}"
+}
