@@ -6,3 +6,4 @@ limits src/main.stet
 
 folder src/geometry restricted
 folder src/command restricted
+folder src/storage trusted
