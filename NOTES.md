@@ -34,3 +34,8 @@
   rows would touch or cross, or if two of its cups would.
 - One refused cabinet refuses the whole job. The refusal lists every such cabinet, and each cup or
   screw that's too close, with the nearest pin hole.
+- Saving a job that's the same as its latest revision adds no revision, so a save is safe to repeat.
+  The order of the cabinets in the file doesn't count as a change.
+- A revision keeps the patterns that were planned for it, and prints those even if the planner changes.
+- Commands on one job wait for each other. One that only reads still needs to write in the job's
+  folder, since it finishes the recovery from any crash before it prints.

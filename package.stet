@@ -3,7 +3,9 @@ stet 55 sha384:26ddffcae810c9e652173bd82c143449b901fbec22662ef3d37be99e9c436ea6b
 // All that this program may access. If its code needs more, stet check says what to add.
 limits src/main.stet
   may read args
+  may edit $--data, jobs
+  only src/storage/ may use files except files.read
 
 folder src/geometry restricted
-folder src/command restricted
+folder src/command trusted
 folder src/storage trusted

@@ -3,16 +3,23 @@
 import cli
 import io
 import command/listing
-import geometry/job { InvalidJob }
+import geometry/job { InvalidJob, Name }
 import geometry/plan { JobRefused, Plan }
+import storage/history { Number, Revision }
+import storage/journal { JournalError }
 
 // Plans 32 mm boring patterns for cabinet jobs, and keeps each job's revisions.
-data Options { command: Command }
+data Options {
+  data: cli.File?,  // the folder that keeps the jobs, if it isn't ./jobs
+  command: Command,
+}
 
 type Command =
-  | preview(file: cli.File)  // print a job file's patterns, and save nothing
+  | preview(file: cli.File)              // print a job file's patterns, and save nothing
+  | save(job: Name, file: cli.File)      // save a job file as the job's next revision
+  | print(job: Name, revision: Number?)  // print a revision's patterns, by default the latest's
 
-Options is cli.Cli { command as "COMMAND" }
+Options is cli.Cli { data as "--data DIR", command as "COMMAND" }
 
 table Fault   | exit_code: u8 {
   refused     | 1
@@ -39,10 +46,46 @@ fn plan_file(file: cli.File) -> Plan fails Failure {
   }
 }
 
+fn journal_failure(name: Name, cause: JournalError) -> Failure {
+  match cause {
+    :no_such_job => failure(:bad_request, "there's no job named {name}")
+    :unavailable(reason) => failure(:disk, "job {name}: {reason}")
+    :unconfirmed =>
+      failure(:disk, "job {name}: the disk didn't confirm its latest revision. Try again")
+  }
+}
+
+fn save(data: Path, name: Name, file: cli.File) -> Text fails Failure {
+  planned = plan_file(file)
+  match journal.save(data, name, planned) catch e { fail journal_failure(name, e) } {
+    :added(number) => "saved {name} revision {number}\n"
+    :unchanged(number) => "{name} is unchanged from revision {number}\n"
+  }
+}
+
+// With no number, returns the latest revision.
+fn load(data: Path, name: Name, number: Number?) -> Revision fails Failure {
+  var found: Revision? = none, count = 0
+  journal.read(data, name, revision => {
+    count = revision.number
+    if number is none or number == revision.number { found = revision }
+  }) catch e {
+    fail journal_failure(name, e)
+  }
+
+  found else fail failure(
+    :bad_request,
+    "job {name} has only {count.with_noun("revision", "revisions")}",
+  )
+}
+
 // Returns what to print.
 fn run(options: Options) -> Text fails Failure {
+  data: Path = options.data?.path() else "jobs"
   match options.command {
     :preview(file) => listing.patterns(plan_file(file))
+    :save(name, file) => save(data, name, file)
+    :print(name, number) => listing.revision(name, load(data, name, number))
   }
 }
 

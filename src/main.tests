@@ -40,7 +40,17 @@ const collision = """
 // Runs a test's commands on a machine that starts with these job files.
 fn with_tool(scene: fn()) {
   colliding = wall.replace("230", "290")
-  scenarios.run(main, autostart: false, files: [("wall", wall), ("colliding", colliding)], scene)
+  deeper = wall.replace("300.5", "350")
+  files: List<(Str, [u8])> = [("wall", wall), ("deeper", deeper), ("colliding", colliding)]
+  scenarios.run(main, autostart: false, files: files, scene)
+}
+
+// The same, after "wall" has been saved as revision 1 of the job "kitchen".
+fn with_kitchen(scene: fn()) {
+  with_tool(() => {
+    expect run_command("save kitchen wall").stdout == "saved kitchen revision 1\n"
+    scene()
+  })
 }
 
 fn printed(text: Str) -> CommandResult { CommandResult { stdout: text } }
@@ -73,5 +83,40 @@ test "a reader that goes away ends the tool with 141" with scenarios {
     process = start_command("preview wall")
     process.close_output()
     expect process.wait_for_exit(1m) == 141
+  })
+}
+
+test "each change is a new revision, and the earlier ones print as they did" with scenarios {
+  with_kitchen(() => {
+    expect run_command("save kitchen deeper") == printed("saved kitchen revision 2\n")
+    expect run_command("save kitchen deeper") == printed("kitchen is unchanged from revision 2\n")
+    expect run_command("print kitchen 1") == printed("JOB kitchen 1\n" + wall_patterns)
+    expect run_command("print kitchen")
+      == printed("JOB kitchen 2\n" + run_command("preview deeper").stdout)
+  })
+}
+
+test "a refused job isn't saved, and uses no number" with scenarios {
+  with_kitchen(() => {
+    expect run_command("save kitchen colliding")
+      == CommandResult { exit_code: 1, stderr: collision }
+    expect run_command("save kitchen deeper") == printed("saved kitchen revision 2\n")
+  })
+}
+
+test "each job and each data folder has its own numbers" with scenarios {
+  with_kitchen(() => {
+    expect run_command("save pantry deeper").stdout == "saved pantry revision 1\n"
+    expect run_command("--data old save kitchen deeper").stdout == "saved kitchen revision 1\n"
+    expect run_command("print kitchen") == printed("JOB kitchen 1\n" + wall_patterns)
+  })
+}
+
+test "a job or a revision that isn't there is reported" with scenarios {
+  with_kitchen(() => {
+    expect run_command("print pantry") == failed_with(2, "there's no job named pantry")
+    expect run_command("print kitchen 2") == failed_with(2, "job kitchen has only 1 revision")
+    expect run_command("print kitchen 0").exit_code == 2
+    expect run_command("save ../kitchen wall").exit_code == 2
   })
 }

@@ -3,6 +3,12 @@ pub module
 
 import geometry/part { Hole, Part }
 import geometry/plan { Plan }
+import storage/history { Revision }
+
+// Returns a saved revision's patterns, under a line that says which they are.
+pub fn revision(job: Str, saved: Revision) -> Text {
+  "JOB {job} {saved.number}\n" + patterns(saved.plan)
+}
 
 // Returns the pattern of every part of the job.
 pub fn patterns(plan: Plan) -> Text {
