@@ -37,5 +37,5 @@
 - Saving a job that's the same as its latest revision adds no revision, so a save is safe to repeat.
   The order of the cabinets in the file doesn't count as a change.
 - A revision keeps the patterns that were planned for it, and prints those even if the planner changes.
-- Commands on one job wait for each other. One that only reads still needs to write in the job's
-  folder, since it finishes the recovery from any crash before it prints.
+- Commands on one job wait for a save that's under way.
+- A damaged journal is reported, and nothing is printed from it or added to it.

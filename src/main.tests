@@ -1,5 +1,8 @@
 // These tests run the real main on a simulated machine.
-import server/scenarios { CommandResult, run_command, start_command }
+import tasks
+import server/scenarios {
+  CommandResult, check_all_or_nothing, check_concurrent, run_command, start_command,
+}
 
 const wall = """
   \{"cabinets": \{"wall": \{
@@ -118,5 +121,89 @@ test "a job or a revision that isn't there is reported" with scenarios {
     expect run_command("print kitchen 2") == failed_with(2, "job kitchen has only 1 revision")
     expect run_command("print kitchen 0").exit_code == 2
     expect run_command("save ../kitchen wall").exit_code == 2
+  })
+}
+
+// The log's note of its own length holds no revision, and the log doesn't promise to keep it.
+const length_note: List<Text> = ["jobs/kitchen.job/revisions.end"]
+
+test "whatever fails, a job's first revision is saved whole or not at all" with scenarios {
+  set_time_limit(120s)
+  with_tool(
+    () => check_all_or_nothing(
+      "save kitchen wall",
+      reads: ["print kitchen"],
+      ignored_files: length_note,
+    )
+  )
+}
+
+test "whatever fails, a later one is too, and the one before it stays as it was" with scenarios {
+  set_time_limit(120s)
+  with_kitchen(() => {
+    check_all_or_nothing(
+      "save kitchen deeper",
+      reads: ["print kitchen 1", "print kitchen"],
+      ignored_files: length_note,
+    )
+  })
+}
+
+test "a revision that has been printed outlasts a power cut, even if its save failed"
+    with scenarios {
+  set_time_limit(120s)
+  with_kitchen(() => {
+    simulate(() => { _ = run_command("save kitchen deeper") })
+    seen = run_command("print kitchen")
+    expect seen.exit_code == 0
+    scenarios.power_loss()
+    expect run_command("print kitchen").stdout == seen.stdout
+  })
+}
+
+table Concurrent | arguments: Str {
+  save_deeper    | "save kitchen deeper"
+  save_wall      | "save kitchen wall"
+  start_pantry   | "save pantry wall"
+  print_kitchen  | "print kitchen"
+  print_pantry   | "print pantry"
+}
+
+test "two commands at once act as if one ran after the other" (
+  first: Concurrent,
+  second: Concurrent,
+) with scenarios {
+  set_time_limit(120s)
+  reads: List<Text> = ["print kitchen 1", "print kitchen 2", "print kitchen", "print pantry"]
+  with_kitchen(() => check_concurrent(first.arguments, second.arguments, reads: reads))
+}
+
+test "a full disk refuses a save, which uses no number" with scenarios {
+  with_kitchen(() => {
+    scenarios.set_disk_fault(:full)
+    expect run_command("save kitchen deeper").exit_code == 3
+    expect run_command("print kitchen").stdout == "JOB kitchen 1\n" + wall_patterns
+    scenarios.set_disk_fault(:ok)
+    expect run_command("save kitchen deeper").stdout == "saved kitchen revision 2\n"
+  })
+}
+
+type Damage = flipped_bit | cut_short
+
+test "damage to the latest revision is reported, and its number isn't used again" with scenarios {
+  with_kitchen(() => {
+    path = "jobs/kitchen.job/revisions.0"
+    var log = scenarios.read_file_bytes(path) else panic("the log was saved")
+    at = log.find_bytes("wall") else panic("the log names the cabinet")
+    match each(Damage.all) {
+      :flipped_bit => log[at] ^= 1
+      :cut_short => log.truncate(at)
+    }
+
+    scenarios.write_file(path, log)
+    for command in ["print kitchen", "save kitchen deeper"] {
+      outcome = run_command(command)
+      expect outcome.exit_code == 3 and outcome.stdout == ""
+    }
   })
 }

@@ -8,6 +8,8 @@ import geometry/plan { Plan }
 import server/wal
 import ./history { History, Number, Revision }
 
+const log_name = "revisions"
+
 pub type JournalError =
   | no_such_job
   | unavailable(reason: Text)  // nothing was changed
@@ -23,56 +25,59 @@ pub fn save(data: Path, name: Name, plan: Plan) -> Saved fails JournalError {
   claim wal.write.calls.size <= 1
 
   folder: Path = "{data}/{name}.job"
-  io.make_folders(folder) catch e { fail JournalError.unavailable(e.unquoted()) }
-  _lock = take_turn(folder)
+  make_folders(data, folder) catch e { fail JournalError.unavailable(e.unquoted()) }
+
+  // The log's own lock refuses a second run, where this one makes it wait.
+  _lock = io.lock("{folder}/") catch e { fail JournalError.unavailable(e.unquoted()) }
   var history = History.new()
-  var log = open(folder, edit history, _ => {})
-  with wal.Wal = edit log {
-    tasks.cancel_when(() => append(history, plan), () => run_writer())
-  }
-}
-
-// Passes each of the job's revisions to `visit`, oldest first. Use them only if this succeeds.
-//
-// It opens the log as a save does, and not by `wal.read`. After a save that was killed, that could
-// show a revision that isn't synced, whose number a power cut would then free for another.
-pub fn read(data: Path, name: Name, visit: fn(Revision)) fails JournalError {
-  claim if succeeds { confirm returned _ }
-  claim wal.write never called
-
-  folder: Path = "{data}/{name}.job"
-  exists = io.exists(folder) catch e { fail JournalError.unavailable(e.unquoted()) }
-  if not exists { fail JournalError.no_such_job }
-  _lock = take_turn(folder)
-  var history = History.new()
-  var log = open(folder, edit history, visit)
-  with wal.Wal = edit log { tasks.cancel_when(() => confirm(), () => run_writer()) }
-
-  // A crash during a job's first save can leave its log empty.
-  if history.count() == 0 { fail JournalError.no_such_job }
-}
-
-// The log's own lock refuses a second run, where this one makes it wait.
-fn take_turn(folder: Path) -> io.Lock fails JournalError {
-  io.lock("{folder}/") catch e { fail JournalError.unavailable(e.unquoted()) }
-}
-
-fn open(folder: Path, edit history: History, visit: fn(Revision)) -> wal.Writer fails JournalError {
-  var log = wal.open_existing(folder, "revisions", record => {
-    if not history.replay(record) { return false }
-    visit(history.latest else panic("a revision was just replayed"))
-    true
-  }) catch e {
+  var log = wal.open_existing(folder, log_name, record => history.replay(record)) catch e {
     fail JournalError.unavailable(e.operator_message())
   }
 
   log.disable_checkpoints()  // The log is the history, so no record is ever dropped.
-  log
+
+  // Unlike a BlockingLog, `run_writer` notes the log's length as it closes. So a copy that's cut
+  // short is noticed, and doesn't hand out its lost numbers again.
+  with wal.Wal = edit log {
+    tasks.cancel_when(() => append(history, plan), () => wal.run_writer(_ => false, _ => true))
+  }
 }
 
-// Syncs the log until it's canceled. Unlike a BlockingLog, it then notes the log's length, so that
-// a copy that's cut short is noticed, and doesn't hand out its lost numbers again.
-fn run_writer() { wal.run_writer(_ => false, _ => true) }
+// Passes each of the job's revisions to `visit`, oldest first. Use them only if this succeeds.
+pub fn read(data: Path, name: Name, visit: fn(Revision)) fails JournalError {
+  claim if succeeds { io.sync_tree returned _ }
+
+  folder: Path = "{data}/{name}.job"
+  _lock = io.lock("{folder}/", shared: true) catch e {
+    fail if e.reason is :missing { JournalError.no_such_job } else { :unavailable(e.unquoted()) }
+  }
+
+  var history = History.new()
+  wal.read(folder, log_name, record => {
+    if not history.replay(record) { return false }
+    visit(history.latest else panic("a revision was just replayed"))
+    true
+  }) catch e {
+    fail if e.cause is :missing {
+      JournalError.no_such_job
+    } else {
+      :unavailable(e.operator_message())
+    }
+  }
+
+  // A crash during a job's first save can leave its log empty.
+  if history.count() == 0 { fail JournalError.no_such_job }
+
+  // A save that was killed may have left its revision unsynced. Once that has been printed, a
+  // power cut mustn't free its number for another.
+  io.sync_tree(folder) catch e { fail JournalError.unavailable(e.unquoted()) }
+}
+
+// If the folders are already there, as after a save that failed, each call syncs only the deepest.
+fn make_folders(data: Path, folder: Path) {
+  io.make_folders(data)
+  io.make_folders(folder)
+}
 
 fn append(history: History, plan: Plan) -> Saved fails JournalError {
   claim before wal.write(written) {
