@@ -18,6 +18,8 @@ type Command =
   | preview(file: cli.File)              // print a job file's patterns, and save nothing
   | save(job: Name, file: cli.File)      // save a job file as the job's next revision
   | print(job: Name, revision: Number?)  // print a revision's patterns, by default the latest's
+  | show(job: Name, revision: Number?)   // print a revision as a job file, to edit and save again
+  | history(job: Name)                   // list a job's revisions
 
 Options is cli.Cli { data as "--data DIR", command as "COMMAND" }
 
@@ -79,6 +81,15 @@ fn load(data: Path, name: Name, number: Number?) -> Revision fails Failure {
   )
 }
 
+fn list_revisions(data: Path, name: Name) -> Text fails Failure {
+  var text = ""
+  journal.read(data, name, revision => text.add("{listing.summary(revision)}\n")) catch e {
+    fail journal_failure(name, e)
+  }
+
+  text
+}
+
 // Returns what to print.
 fn run(options: Options) -> Text fails Failure {
   data: Path = options.data?.path() else "jobs"
@@ -86,6 +97,8 @@ fn run(options: Options) -> Text fails Failure {
     :preview(file) => listing.patterns(plan_file(file))
     :save(name, file) => save(data, name, file)
     :print(name, number) => listing.revision(name, load(data, name, number))
+    :show(name, number) => load(data, name, number).plan.job.file_text()
+    :history(name) => list_revisions(data, name)
   }
 }
 

@@ -107,6 +107,28 @@ test "a refused job isn't saved, and uses no number" with scenarios {
   })
 }
 
+test "a revision's job file can be saved again, to go back to it" with scenarios {
+  with_kitchen(() => {
+    _ = run_command("save kitchen deeper")
+    shown = run_command("show kitchen 1").stdout
+    expect shown.contains(`"depth": 300.5`) and shown.contains(`"clearance": 5.0`)
+    scenarios.write_file("shown", shown)
+    expect run_command("save kitchen shown") == printed("saved kitchen revision 3\n")
+    expect run_command("print kitchen 3") == printed("JOB kitchen 3\n" + wall_patterns)
+  })
+}
+
+test "history lists each revision, with when it was saved" with scenarios {
+  with_kitchen(() => {
+    scenarios.move_clock(24h)
+    _ = run_command("save kitchen deeper")
+    [first, second] = run_command("history kitchen").stdout.lines() else panic("expected two lines")
+    expect first.starts_with("1 2027-03-01T09:00:") and first.ends_with("Z 1 cabinet, 14 holes")
+    expect second.starts_with("2 2027-03-02T09:00:")
+    expect run_command("history pantry") == failed_with(2, "there's no job named pantry")
+  })
+}
+
 test "each job and each data folder has its own numbers" with scenarios {
   with_kitchen(() => {
     expect run_command("save pantry deeper").stdout == "saved pantry revision 1\n"

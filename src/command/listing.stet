@@ -1,4 +1,4 @@
-// The boring machine's line format, which README.md describes.
+// How revisions are printed. README.md describes the boring machine's line format.
 pub module
 
 import geometry/part { Hole, Part }
@@ -31,4 +31,12 @@ pub fn part_line(cabinet: Str, part: Part) -> Text {
 
 pub fn hole_line(hole: Hole) -> Text {
   "HOLE {hole.kind.name} {hole.x} {hole.y} {hole.diameter} {hole.depth}"
+}
+
+// Returns a revision's line in the job's history.
+pub fn summary(saved: Revision) -> Text {
+  var holes = 0
+  for _, parts in saved.plan.parts { holes += parts.sum(part => part.holes.size) }
+  cabinets = saved.plan.parts.size.with_noun("cabinet", "cabinets")
+  "{saved.number} {saved.saved_at} {cabinets}, {holes.with_noun("hole", "holes")}"
 }
