@@ -2,6 +2,7 @@
 // and turns their failures into messages and exit codes.
 import cli
 import io
+import command/differences
 import command/listing
 import geometry/job { InvalidJob, Name }
 import geometry/plan { JobRefused, Plan }
@@ -15,11 +16,12 @@ data Options {
 }
 
 type Command =
-  | preview(file: cli.File)              // print a job file's patterns, and save nothing
-  | save(job: Name, file: cli.File)      // save a job file as the job's next revision
+  | preview(file: cli.File)  // print a job file's patterns, and save nothing
+  | save(job: Name, file: cli.File)  // save a job file as the job's next revision
   | print(job: Name, revision: Number?)  // print a revision's patterns, by default the latest's
-  | show(job: Name, revision: Number?)   // print a revision as a job file, to edit and save again
-  | history(job: Name)                   // list a job's revisions
+  | show(job: Name, revision: Number?)  // print a revision as a job file, to edit and save again
+  | history(job: Name)  // list a job's revisions
+  | diff(job: Name, from: Number, to: Number)  // print the differences between two revisions
 
 Options is cli.Cli { data as "--data DIR", command as "COMMAND" }
 
@@ -99,6 +101,8 @@ fn run(options: Options) -> Text fails Failure {
     :print(name, number) => listing.revision(name, load(data, name, number))
     :show(name, number) => load(data, name, number).plan.job.file_text()
     :history(name) => list_revisions(data, name)
+    :diff(name, from, to) =>
+      differences.between(load(data, name, from).plan, load(data, name, to).plan)
   }
 }
 

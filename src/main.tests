@@ -129,6 +129,17 @@ test "history lists each revision, with when it was saved" with scenarios {
   })
 }
 
+test "diff compares any two revisions, in either direction" with scenarios {
+  with_kitchen(() => {
+    _ = run_command("save kitchen deeper")
+    expect run_command("diff kitchen 1 2").stdout
+      .starts_with("cabinet wall: depth 300.5 -> 350.0\n")
+    expect run_command("diff kitchen 2 1").stdout.contains("\n- HOLE pin 313.0 192.0 5.0 13.0\n")
+    expect run_command("diff kitchen 2 2") == printed("")
+    expect run_command("diff kitchen 1 3") == failed_with(2, "job kitchen has only 2 revisions")
+  })
+}
+
 test "each job and each data folder has its own numbers" with scenarios {
   with_kitchen(() => {
     expect run_command("save pantry deeper").stdout == "saved pantry revision 1\n"
