@@ -240,3 +240,12 @@ test "damage to the latest revision is reported, and its number isn't used again
     }
   })
 }
+
+test "a journal that has lost a file isn't taken for a job that was never saved" with scenarios {
+  with_kitchen(() => {
+    scenarios.remove_file("jobs/kitchen.job/revisions.0")
+    expect run_command("print kitchen")
+      == failed_with(3, "job kitchen: a file of its journal is missing")
+    expect run_command("save kitchen deeper").exit_code == 3
+  })
+}

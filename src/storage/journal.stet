@@ -58,19 +58,24 @@ pub fn read(data: Path, name: Name, visit: fn(Revision)) fails JournalError {
     visit(history.latest else panic("a revision was just replayed"))
     true
   }) catch e {
-    fail if e.cause is :missing {
-      JournalError.no_such_job
-    } else {
-      :unavailable(e.operator_message())
+    if e.cause is not :missing { fail JournalError.unavailable(e.operator_message()) }
+    if was_ever_closed(folder) {
+      fail JournalError.unavailable("a file of its journal is missing")
     }
+
+    fail JournalError.no_such_job
   }
 
-  // A crash during a job's first save can leave its log empty.
+  // A crash during a job's first save can leave its log missing, as above, or empty.
   if history.count() == 0 { fail JournalError.no_such_job }
 
   // A save that was killed may have left its revision unsynced. Once that has been printed, a
   // power cut mustn't free its number for another.
   io.sync_tree(folder) catch e { fail JournalError.unavailable(e.unquoted()) }
+}
+
+fn was_ever_closed(folder: Path) -> Bool fails JournalError {
+  io.exists("{folder}/{log_name}.end") catch e { fail JournalError.unavailable(e.unquoted()) }
 }
 
 // If the folders are already there, as after a save that failed, each call syncs only the deepest.
