@@ -122,9 +122,10 @@ test "history lists each revision, with when it was saved" with scenarios {
   with_kitchen(() => {
     scenarios.move_clock(24h)
     _ = run_command("save kitchen deeper")
-    [first, second] = run_command("history kitchen").stdout.lines() else panic("expected two lines")
-    expect first.starts_with("1 2027-03-01T09:00:") and first.ends_with("Z 1 cabinet, 14 holes")
-    expect second.starts_with("2 2027-03-02T09:00:")
+    expect run_command("history kitchen").stdout.lines() == [
+      "1  2027-03-01 09:00 UTC  1 cabinet, 14 holes",
+      "2  2027-03-02 09:00 UTC  1 cabinet, 14 holes",
+    ]
     expect run_command("history pantry") == failed_with(2, "there's no job named pantry")
   })
 }

@@ -1,6 +1,7 @@
 // How revisions are printed. README.md describes the boring machine's line format.
 pub module
 
+import time
 import geometry/part { Hole, Part }
 import geometry/plan { Plan }
 import storage/history { Revision }
@@ -38,5 +39,7 @@ pub fn summary(saved: Revision) -> Text {
   var holes = 0
   for _, parts in saved.plan.parts { holes += parts.sum(part => part.holes.size) }
   cabinets = saved.plan.parts.size.with_noun("cabinet", "cabinets")
-  "{saved.number} {saved.saved_at} {cabinets}, {holes.with_noun("hole", "holes")}"
+  clock = time.time_of_day(saved.saved_at)
+  when = "{time.date(saved.saved_at)} {clock.hour.zero_pad(2)}:{clock.minute.zero_pad(2)} UTC"
+  "{saved.number}  {when}  {cabinets}, {holes.with_noun("hole", "holes")}"
 }
