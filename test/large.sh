@@ -1,0 +1,54 @@
+#!/bin/sh
+# Runs each command on a job with many cabinets, on one with many revisions, and on the tallest
+# cabinet that a job file can hold.
+set -eu
+
+# Prints a job of $1 pantries of depth $2.
+pantries() {
+  awk -v count="$1" -v depth="$2" 'BEGIN {
+    printf "{\"cabinets\": {"
+    for (i = 1; i <= count; i++) {
+      printf "%s\"p%d\": {\"height\": 2100, \"depth\": %d, ", (i > 1 ? "," : ""), i, depth
+      printf "\"overlay\": 16, \"hinges\": 3, \"hinged\": \"both\", \"shelves\": "
+      printf "[{\"from\": 300, \"to\": 960}, {\"from\": 1140, \"to\": 1800}]}\n"
+    }
+    print "}}"
+  }'
+}
+
+expect_count() {
+  found=$(grep -c -- "$2" "$3")
+  [ "$found" = "$1" ] || { echo "expected $1 of '$2' in $3, but found $found"; exit 1; }
+}
+
+# A pantry has 4 rows of 42 pins, 12 screws and 6 cups. A new depth moves its 2 back rows.
+pantries 5000 560 > first.json
+pantries 5000 600 > second.json
+"$PROGRAM" save hotel first.json
+"$PROGRAM" save hotel second.json
+"$PROGRAM" print hotel 1 > printed
+expect_count $((5000 * 186)) '^HOLE' printed
+"$PROGRAM" diff hotel 1 2 > changes
+expect_count $((5000 * 84)) '^+ HOLE' changes
+"$PROGRAM" show hotel 1 > shown.json
+"$PROGRAM" preview shown.json > previewed
+tail -n +2 printed | cmp - previewed
+
+for depth in $(seq 401 600); do
+  pantries 20 "$depth" > next.json
+  "$PROGRAM" save house next.json > /dev/null
+done
+"$PROGRAM" history house > listed
+expect_count 200 '20 cabinets' listed
+"$PROGRAM" print house 7 > printed
+expect_count 20 'left-side 2100.0 407.0' printed
+
+# Every one of 150 hinges is in the pin row, so each door's cups and screws are all named.
+cat > tall.json <<END
+{"cabinets": {"tall": {"height": 10000, "depth": 10000, "overlay": 16, "hinges": 150,
+  "hinged": "both", "shelves": [{"from": 10, "to": 9990}]}}}
+END
+code=0
+"$PROGRAM" save tower tall.json 2> refusal || code=$?
+[ "$code" = 1 ]
+expect_count 900 'is closer than' refusal
