@@ -9,8 +9,8 @@ import ./part { Part }
 import ./promises
 import ./refusal { Refusal }
 
-// A job and each cabinet's parts. Only `plan_job` can make one, so only a job that has passed its
-// checks can be printed or saved.
+// A job and each cabinet's parts. A Plan comes from `plan_job`, or is read back from a journal, so
+// a job can't be printed or saved until it has passed its checks.
 pub type Plan { pub readonly job: Job, pub readonly parts: Map<Name, List<Part>> }
 
 pub Plan is Bytes
