@@ -23,7 +23,7 @@ pub data Settings {
   clearance: Length = 5,       // between the edges of a hinge's hole and a pin hole
   thickness: Length = 18,      // of every panel and door
   hole_depth: Length = 13,     // of every hole
-  hinge_offset: Length = 80,   // of the outer hinges, from the door's ends
+  hinge_offset: Length = 80,   // of the outer hinges, from a side's ends
   cup_inset: Length = 22.5,    // of a cup's centre, from the door's hinged edge
   plate_setback: Length = 37,  // of the plate screws, from a side's front edge
 } where 0 < hole_depth < thickness, "hole_depth must be more than 0 and less than thickness"

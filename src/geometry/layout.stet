@@ -69,11 +69,12 @@ fn hinge_heights(settings: Settings, cabinet: Cabinet) -> List<Mm> fails Refusal
   heights
 }
 
-// Returns none if the hinge would be below the cabinet.
+// Returns none if the hinge would be below the cabinet. It rounds up, because a height that's
+// rounded down onto a grid line would look like a tie, and go to the midpoint below.
 fn evenly_spaced(settings: Settings, cabinet: Cabinet, index: Size) -> Length? {
-  if cabinet.hinges == 1 { return cabinet.height.div(2, :down) }
+  if cabinet.hinges == 1 { return cabinet.height.div(2, :ceiling) }
   span = cabinet.height - settings.hinge_offset * 2
-  Length.of(settings.hinge_offset + (span * index).div(cabinet.hinges - 1, :down))
+  Length.of(settings.hinge_offset + (span * index).div(cabinet.hinges - 1, :ceiling))
 }
 
 fn side(kind: PartKind, settings: Settings, cabinet: Cabinet, pins: [Hole], hinges: [Mm]) -> Part {

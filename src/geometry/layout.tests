@@ -43,6 +43,13 @@ test "hinges are spread evenly, and a single one goes in the middle" {
   expect hinge_heights(Settings {}, Cabinet { ..base, hinges: 1 }) == [368]
 }
 
+test "a hinge that's less than a tenth above a grid line goes up, and one that's on it goes down" {
+  expect hinge_heights(Settings {}, Cabinet { ..base, height: 704.1, hinges: 1 }) == [368]
+  expect hinge_heights(Settings {}, Cabinet { ..base, height: 704, hinges: 1 }) == [336]
+  expect hinge_heights(Settings {}, Cabinet { ..base, height: 704.1, hinges: 3 }) == [80, 368, 624]
+  expect hinge_heights(Settings {}, Cabinet { ..base, height: 704, hinges: 3 }) == [80, 336, 624]
+}
+
 test "hinges whose cups would touch are refused" {
   expect hinge_heights(Settings {}, Cabinet { ..base, hinges: 9 }).size == 9
   expect lay_out(Settings {}, Cabinet { ..base, hinges: each(10, 1 << 50) }) fails :hinges_crowded

@@ -111,9 +111,11 @@ fn Sketch.pin_heights(self) -> List<Int> {
 
 fn Sketch.hinge_heights(self) -> List<Int> {
   midpoints = List.filled_by(@height, y => y).filter(y => (y + 160 - @system_line) % 320 == 0)
+  gaps = @hinges - 1
   List.filled_by(@hinges, index => {
-    ideal = 800 + (@height - 1600) * index / (@hinges - 1)
-    midpoints.min_by(y => ((y - ideal).abs(), y)) else panic("a side has midpoints")
+    // Heights are multiplied by the number of gaps, so that nothing is rounded.
+    ideal = 800 * gaps + (@height - 1600) * index
+    midpoints.min_by(y => ((y * gaps - ideal).abs(), y)) else panic("a side has midpoints")
   })
 }
 
