@@ -38,4 +38,5 @@
   The order of the cabinets in the file doesn't count as a change.
 - A revision keeps the patterns that were planned for it, and prints those even if the planner changes.
 - Commands on one job wait for a save that's under way.
-- A damaged journal is reported, and nothing is printed from it or added to it.
+- A damaged journal is reported by every command, and nothing is printed from it, added to it or
+  repaired. That includes one that has lost revisions.0 or revisions.1.

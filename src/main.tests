@@ -250,3 +250,84 @@ test "a journal that has lost a file isn't taken for a job that was never saved"
     expect run_command("save kitchen deeper").exit_code == 3
   })
 }
+
+const journal_files: List<Text> = ["revisions.0", "revisions.1", "revisions.end"]
+
+type Fate = kept | removed | emptied
+
+fn journal_contents() -> List<List<u8>?> {
+  journal_files.map(file => scenarios.read_file_bytes("jobs/kitchen.job/{file}"))
+}
+
+// The revisions are in the log's first file. Its second is a spare, and the note says where it
+// ends.
+test "whichever files are lost or emptied, every command agrees, and no number is used twice"
+    with scenarios {
+  (log, spare, note) = (each(Fate.all), each(Fate.all), each(Fate.all))
+  with_kitchen(() => {
+    _ = run_command("save kitchen deeper")
+    for at, fate in [log, spare, note] {
+      path = "jobs/kitchen.job/{journal_files[at]}"
+      match fate {
+        :kept => {}
+        :removed => scenarios.remove_file(path)
+        :emptied => scenarios.write_file(path, "")
+      }
+    }
+
+    if log is :kept and spare is not :removed {
+      expect run_command("print kitchen 1") == printed("JOB kitchen 1\n" + wall_patterns)
+      expect run_command("save kitchen wall") == printed("saved kitchen revision 3\n")
+    } else if log is not :kept and spare is not :kept and note is :removed {
+      // Nothing is left to tell this from a crash at the start of a job's first save.
+      expect run_command("print kitchen") == failed_with(2, "there's no job named kitchen")
+      expect run_command("save kitchen wall").stdout == "saved kitchen revision 1\n"
+    } else {
+      expect_damaged()
+    }
+  })
+}
+
+// Every command gives the same report, to which a save may add advice, and leaves the files as they
+// are.
+fn expect_damaged() {
+  before = journal_contents()
+  report = run_command("print kitchen")
+  expect report.exit_code == 3 and report.stdout == ""
+  for command in ["save kitchen wall", "show kitchen 1", "history kitchen", "diff kitchen 1 1"] {
+    outcome = run_command(command)
+    expect outcome.exit_code == 3 and outcome.stdout == ""
+    expect outcome.stderr.starts_with(report.stderr.trim_end())
+  }
+
+  expect journal_contents() == before
+}
+
+// Two revisions of the wall take less than this.
+type Offset = Int where 0 <= it < 1000
+
+test "damage at any byte of the log is reported by every command, or else has lost nothing" (
+  damage: Damage,
+  at: Offset,
+) with scenarios {
+  with_kitchen(() => {
+    _ = run_command("save kitchen deeper")
+    reads = ["print kitchen 1", "print kitchen 2", "history kitchen"]
+    before = reads.map(command => run_command(command))
+
+    path = "jobs/kitchen.job/revisions.0"
+    var log = scenarios.read_file_bytes(path) else panic("the log was saved")
+    match damage {
+      :flipped_bit => log[at] ^= 1
+      :cut_short => log.truncate(at)
+    }
+
+    scenarios.write_file(path, log)
+    if run_command("print kitchen").exit_code == 0 {
+      expect reads.map(command => run_command(command)) == before
+      expect run_command("save kitchen wall").stdout == "saved kitchen revision 3\n"
+    } else {
+      expect_damaged()
+    }
+  })
+}

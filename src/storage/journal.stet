@@ -24,11 +24,15 @@ pub fn save(data: Path, name: Name, plan: Plan) -> Saved fails JournalError {
   claim after wal.write(_) returned _ { confirm called }
   claim wal.write.calls.size <= 1
 
+  // Opening a log makes its missing files anew, which would hide the damage and reuse numbers.
+  claim before wal.open_existing(_, _, _) { is_started returned _ }
+
   folder: Path = "{data}/{name}.job"
   make_folders(data, folder) catch e { fail JournalError.unavailable(e.unquoted()) }
 
   // The log's own lock refuses a second run, where this one makes it wait.
   _lock = io.lock("{folder}/") catch e { fail JournalError.unavailable(e.unquoted()) }
+  _ = is_started(folder)
   var history = History.new()
   var log = wal.open_existing(folder, log_name, record => history.replay(record)) catch e {
     fail JournalError.unavailable(e.operator_message())
@@ -45,28 +49,24 @@ pub fn save(data: Path, name: Name, plan: Plan) -> Saved fails JournalError {
 
 // Passes each of the job's revisions to `visit`, oldest first. Use them only if this succeeds.
 pub fn read(data: Path, name: Name, visit: fn(Revision)) fails JournalError {
-  claim if succeeds { io.sync_tree returned _ }
+  claim if succeeds { is_started returned true and io.sync_tree returned _ }
 
   folder: Path = "{data}/{name}.job"
   _lock = io.lock("{folder}/", shared: true) catch e {
     fail if e.reason is :missing { JournalError.no_such_job } else { :unavailable(e.unquoted()) }
   }
 
+  if not is_started(folder) { fail JournalError.no_such_job }
   var history = History.new()
   wal.read(folder, log_name, record => {
     if not history.replay(record) { return false }
     visit(history.latest else panic("a revision was just replayed"))
     true
   }) catch e {
-    if e.cause is not :missing { fail JournalError.unavailable(e.operator_message()) }
-    if was_ever_closed(folder) {
-      fail JournalError.unavailable("a file of its journal is missing")
-    }
-
-    fail JournalError.no_such_job
+    fail JournalError.unavailable(e.operator_message())
   }
 
-  // A crash during a job's first save can leave its log missing, as above, or empty.
+  // A job's first save may have failed after it started the log.
   if history.count() == 0 { fail JournalError.no_such_job }
 
   // A save that was killed may have left its revision unsynced. Once that has been printed, a
@@ -74,8 +74,34 @@ pub fn read(data: Path, name: Name, visit: fn(Revision)) fails JournalError {
   io.sync_tree(folder) catch e { fail JournalError.unavailable(e.unquoted()) }
 }
 
-fn was_ever_closed(folder: Path) -> Bool fails JournalError {
-  io.exists("{folder}/{log_name}.end") catch e { fail JournalError.unavailable(e.unquoted()) }
+// Returns whether anything was ever written to the job's log, and fails if it has lost a file or
+// all of its bytes. The log finds other damage itself, but would take this for a fresh start.
+fn is_started(folder: Path) -> Bool fails JournalError {
+  sizes = [file_size(folder, "0"), file_size(folder, "1")]
+  has_bytes = sizes.any(size => (size else 0) > 0)
+  was_closed = file_size(folder, "end") is not none
+
+  // A first save makes both files, then writes to them, and notes the log's end last. So a crash
+  // can only leave a file missing, or both empty, while there are no bytes and no note.
+  if not has_bytes and not was_closed { return false }
+  if sizes.has(none) {
+    fail JournalError.unavailable("a file of its journal is missing")
+  }
+
+  if not has_bytes {
+    fail JournalError.unavailable("its journal has been emptied")
+  }
+
+  true
+}
+
+// Returns none if the log has no such file.
+fn file_size(folder: Path, ending: Str) -> Int? fails JournalError {
+  stat = io.stat("{folder}/{log_name}.{ending}") catch e {
+    fail JournalError.unavailable(e.unquoted())
+  }
+
+  stat?.size
 }
 
 // If the folders are already there, as after a save that failed, each call syncs only the deepest.
