@@ -1,4 +1,5 @@
-import ./job { Length, Mm, ShelfRange }
+import ./job { Hinged, ShelfRange }
+import ./model { Fault, Sketch }
 
 const base = Cabinet {
   height: 720,
@@ -78,90 +79,46 @@ test "no cabinet that a job file can hold makes the planner panic" (
   _ = verdict(cabinet, settings)
 }
 
-// A cabinet of a size that a shop might build, in tenths. Its numbers keep every hole well inside
-// its part, so only the clearance can refuse it.
-type Sketch {
-  system_line: SystemLine,
-  setback: Setback,
-  clearance: Gap,
-  height: Height,
-  overlay: Gap,
-  hinges: Hinges,
-  from: RangeStart,
-  span: RangeSpan,
+fn fault_of(refusal: Refusal) -> Fault {
+  match refusal {
+    :range_above_top(_) | :range_misses_grid(_) => :bad_range
+    :rows_meet => :rows_meet
+    :hinges_crowded => :hinges_crowded
+    :off_edge(_, _) => :off_edge
+    :too_close(_, _) => :too_close
+  }
 }
 
-type SystemLine = Int where 0 <= it <= 1000
-type Setback = Int where 200 <= it <= 900
-type Gap = Int where 0 <= it <= 400
-type Height = Int where 7000 <= it <= 24000
-type Hinges = Int where 2 <= it <= 5
-type RangeStart = Int where 100 <= it <= 4000
-type RangeSpan = Int where 320 <= it <= 2900
-
-// The model tries every tenth of a millimetre, and measures with square roots.
-fn Sketch.pin_heights(self) -> List<Int> {
-  var heights = List<Int>()
-  for y in @from..=@from + @span {
-    if (y - @system_line) % 320 == 0 { heights.push(y) }
-  }
-
-  heights
-}
-
-fn Sketch.hinge_heights(self) -> List<Int> {
-  midpoints = List.filled_by(@height, y => y).filter(y => (y + 160 - @system_line) % 320 == 0)
-  gaps = @hinges - 1
-  List.filled_by(@hinges, index => {
-    // Heights are multiplied by the number of gaps, so that nothing is rounded.
-    ideal = 800 * gaps + (@height - 1600) * index
-    midpoints.min_by(y => ((y * gaps - ideal).abs(), y)) else panic("a side has midpoints")
-  })
-}
-
-fn Sketch.has_collision(self) -> Bool {
-  for hinge in @hinge_heights() {
-    for pin in @pin_heights() {
-      if (hinge - pin).abs() - 175 - 25 < @clearance { return true }
-      for up in [hinge - 160 - pin, hinge + 160 - pin] {
-        across = @setback - 370
-        if F64(up * up + across * across).sqrt() < F64(@clearance + 25 + 25) { return true }
-      }
-    }
-  }
-
-  false
-}
-
-fn length(tenths: Int) -> Length { Mm.units(tenths) }
-
-test "a cabinet is refused just when a model finds a collision, and else has the model's holes" (
-  sketch: Sketch,
-) {
-  settings = Settings {
-    system_line: length(sketch.system_line),
-    setback: length(sketch.setback),
-    clearance: length(sketch.clearance),
-  }
-
-  cabinet = Cabinet {
-    height: length(sketch.height),
-    depth: 560,
-    shelves: [ShelfRange { from: length(sketch.from), to: length(sketch.from + sketch.span) }],
-    overlay: length(sketch.overlay),
-    hinges: sketch.hinges,
-  }
-
-  if sketch.has_collision() {
-    expect plan_cabinet(settings, cabinet) fails :too_close(_, _)
+fn expect_as_model(settings: Settings, cabinet: Cabinet) {
+  expected = model.plan(settings, cabinet) catch fault {
+    expect plan_cabinet(settings, cabinet) fails refusal and fault_of(refusal) == fault
     return
   }
 
-  pins =
-    [sketch.setback, 5600 - sketch.setback].flat_map(x => sketch.pin_heights().map(y => (x, y)))
-  screws = sketch.hinge_heights().flat_map(y => [(370, y - 160), (370, y + 160)].map(at => at))
-  cups = sketch.hinge_heights().map(y => (225, y - 180 + sketch.overlay))
-  parts = plan_cabinet(settings, cabinet)
-  expect parts.map(part => part.holes.map(hole => (hole.x.units, hole.y.units)))
-    == [pins + screws, pins, cups]
+  expect plan_cabinet(settings, cabinet) == expected
+}
+
+test "a shop's cabinet is refused just when a model refuses it, and else has the model's parts" (
+  sketch: Sketch,
+) {
+  for hinges in 0..=5 {
+    for hinged in Hinged.all {
+      expect_as_model(sketch.settings(), sketch.cabinet(hinges, hinged))
+    }
+  }
+}
+
+test "so is any cabinet that a job file can hold" (settings: Settings, cabinet: Cabinet) {
+  expect_as_model(settings, cabinet)
+}
+
+test "so is each height of a short cabinet, with each number of hinges that might fit" {
+  for tenths in 7000..7330 {
+    for hinges in 1..=10 {
+      expect_as_model(
+        Settings {},
+        Cabinet { ..base, height: model.length(tenths), shelves: [], hinges },
+      )
+    }
+  }
 }

@@ -1,0 +1,167 @@
+// A slow, plain planner that's written from README.md and NOTES.md, and cabinets to try it on. It
+// works in tenths of a millimetre, searches where the planner calculates, and calls none of its
+// code.
+import ./job { Cabinet, Hinged, Length, Mm, Settings, ShelfRange }
+import ./part { Hole, HoleKind, Part, PartKind }
+
+// In the order that they're looked for.
+pub type Fault = bad_range | rows_meet | hinges_crowded | off_edge | too_close
+
+pub fn plan(settings: Settings, cabinet: Cabinet) -> List<Part> fails Fault {
+  rows = [settings.setback.units, cabinet.depth.units - settings.setback.units]
+  pin_heights = shelf_lines(settings, cabinet)
+  if not pin_heights.is_empty() and rows[0] + 25 >= rows[1] - 25 { fail Fault.rows_meet }
+  hinges = hinge_heights(settings, cabinet)
+
+  // A door covers the opening between the top and bottom panels, and the overlay at each end.
+  opening = cabinet.height.units - 2 * settings.thickness.units
+  door_height = Mm.units(opening + 2 * cabinet.overlay.units)
+  door_bottom = settings.thickness.units - cabinet.overlay.units
+
+  pins = rows.flat_map(x => pin_heights.map(y => hole(settings, :pin, x, y)))
+  screws = hinges.flat_map(y => {
+    [y - 160, y + 160].map(at => hole(settings, :plate, settings.plate_setback.units, at))
+  })
+
+  cups = hinges.map(y => hole(settings, :cup, settings.cup_inset.units, y - door_bottom))
+
+  var sides = List<Part>(), doors = List<Part>()
+  hands: List<(Hinged, PartKind, PartKind)> = [
+    (:left, :left_side, :left_door),
+    (:right, :right_side, :right_door),
+  ]
+  for (hand, side, door) in hands {
+    var holes = copy pins
+    if cabinet.hinges > 0 and (cabinet.hinged == hand or cabinet.hinged == :both) {
+      holes += screws
+      bottom = Mm.units(door_bottom)
+      doors.push(Part { kind: door, height: door_height, width: none, bottom, holes: cups })
+    }
+
+    sides.push(Part { kind: side, height: cabinet.height, width: cabinet.depth, bottom: 0, holes })
+  }
+
+  if (sides + doors).any(has_broken_edge) { fail Fault.off_edge }
+  if has_collision(settings, pins, hinges) { fail Fault.too_close }
+  sides + doors
+}
+
+fn hole(settings: Settings, kind: HoleKind, x: Int, y: Int) -> Hole {
+  diameter: Mm = if kind is :cup { 35 } else { 5 }
+  Hole { kind, x: Mm.units(x), y: Mm.units(y), diameter, depth: settings.hole_depth }
+}
+
+// Every grid line from well below the lowest cabinet to well above the tallest.
+fn grid_lines(settings: Settings) -> List<Int> {
+  List.filled_by(1000, step => settings.system_line.units + 320 * (step - 650))
+}
+
+fn shelf_lines(settings: Settings, cabinet: Cabinet) -> List<Int> fails Fault {
+  var heights = Set<Int>()
+  for range in cabinet.shelves {
+    inside = grid_lines(settings).filter(y => range.from.units <= y <= range.to.units)
+    if range.to > cabinet.height or inside.is_empty() { fail Fault.bad_range }
+    heights.extend(inside)
+  }
+
+  heights.keys().sorted()
+}
+
+fn hinge_heights(settings: Settings, cabinet: Cabinet) -> List<Int> fails Fault {
+  if cabinet.hinges > 1000 { fail Fault.hinges_crowded }  // There are fewer midpoints than that.
+  midpoints = grid_lines(settings).map(y => y + 160)
+  lowest = settings.hinge_offset.units
+  highest = cabinet.height.units - lowest
+
+  var heights = List<Int>()
+  for index in 0..cabinet.hinges {
+    // The hinge belongs at a weighted mean of the two offsets, which is kept as a fraction.
+    (up, down) = if cabinet.hinges == 1 { (1, 1) } else { (index, cabinet.hinges - 1 - index) }
+    ideal = highest * up + lowest * down
+    height = midpoints.min_by(y => ((y * (up + down) - ideal).abs(), y)) else panic("no midpoints")
+    if heights.any(below => below + 175 >= height - 175) { fail Fault.hinges_crowded }
+    heights.push(height)
+  }
+
+  heights
+}
+
+fn has_broken_edge(part: Part) -> Bool {
+  part.holes.any(bored => {
+    var margins: List<Mm> = [bored.x, bored.y, part.height - bored.y]
+    if part.width is some(width) { margins.push(width - bored.x) }
+    margins.any(margin => margin.units <= bored.diameter.units / 2)
+  })
+}
+
+fn has_collision(settings: Settings, pins: [Hole], hinges: [Int]) -> Bool {
+  clearance = settings.clearance.units
+  for hinge in hinges {
+    for pin in pins {
+      if (hinge - pin.y.units).abs() - 175 - 25 < clearance { return true }
+      for up in [hinge - 160 - pin.y.units, hinge + 160 - pin.y.units] {
+        across = pin.x.units - settings.plate_setback.units
+        if F64(up * up + across * across).sqrt() < F64(clearance + 25 + 25) { return true }
+      }
+    }
+  }
+
+  false
+}
+
+// Settings and a cabinet of sizes that a shop might use, in tenths, so that many are accepted.
+pub data Sketch {
+  system_line: SystemLine,
+  setback: Setback,
+  clearance: Gap,
+  hole_depth: Board,
+  left_under_hole: Board,
+  hinge_offset: HingeOffset,
+  cup_inset: CupInset,
+  plate_setback: Setback,
+  height: Height,
+  depth: Depth,
+  shelves: Ranges,
+  overlay: Gap,
+}
+
+pub type SystemLine = Int where 0 <= it <= 1000
+pub type Setback = Int where 200 <= it <= 900
+pub type Gap = Int where 0 <= it <= 400
+pub type Board = Int where 1 <= it <= 200
+pub type HingeOffset = Int where 500 <= it <= 1800
+pub type CupInset = Int where 175 <= it <= 400
+pub type Height = Int where 7000 <= it <= 24000
+pub type Depth = Int where 1500 <= it <= 9000
+pub type RangeStart = Int where 100 <= it <= 4000
+pub type RangeSpan = Int where 320 <= it <= 2900
+pub type Ranges = List<(RangeStart, RangeSpan)> where it.size <= 3
+
+pub fn length(tenths: Int) -> Length { Mm.units(tenths) }
+
+pub fn Sketch.settings(self) -> Settings {
+  Settings {
+    system_line: length(@system_line),
+    setback: length(@setback),
+    clearance: length(@clearance),
+    thickness: length(@hole_depth + @left_under_hole),
+    hole_depth: length(@hole_depth),
+    hinge_offset: length(@hinge_offset),
+    cup_inset: length(@cup_inset),
+    plate_setback: length(@plate_setback),
+  }
+}
+
+pub fn Sketch.cabinet(self, hinges: Size, hinged: Hinged) -> Cabinet {
+  Cabinet {
+    height: length(@height),
+    depth: length(@depth),
+    shelves: @shelves.map(((from, span)) => ShelfRange {
+      from: length(from),
+      to: length(from + span),
+    }),
+    overlay: length(@overlay),
+    hinges,
+    hinged,
+  }
+}
