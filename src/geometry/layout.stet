@@ -7,6 +7,8 @@ import ./refusal { Refusal }
 
 // Returns the cabinet's two sides, and then its doors.
 pub fn lay_out(settings: Settings, cabinet: Cabinet) -> List<Part> fails Refusal {
+  claim if succeeds { promises.has_its_parts(cabinet, result) }
+  claim if succeeds { promises.sizes_are_the_jobs(settings, cabinet, result) }
   claim if succeeds { promises.pins_are_on_grid(settings, cabinet, result) }
   claim if succeeds { promises.no_pin_is_missing(settings, cabinet, result) }
   claim if succeeds { promises.cups_meet_plates(settings, result) }

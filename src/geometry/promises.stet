@@ -3,11 +3,13 @@
 import ./clearance { Collision }
 import ./grid { is_in_range, is_on_grid }
 import ./job { Cabinet, Mm, Settings }
-import ./part { Hole, HoleKind, Part }
+import ./part { Hole, HoleKind, Part, PartKind }
 
 // All that's promised of a cabinet's parts.
 pub spec fn is_sound(settings: Settings, cabinet: Cabinet, parts: [Part]) -> Bool {
-  pins_are_on_grid(settings, cabinet, parts)
+  has_its_parts(cabinet, parts)
+    and sizes_are_the_jobs(settings, cabinet, parts)
+    and pins_are_on_grid(settings, cabinet, parts)
     and no_pin_is_missing(settings, cabinet, parts)
     and cups_meet_plates(settings, parts)
     and keeps_clearance(parts, settings.clearance)
@@ -15,16 +17,54 @@ pub spec fn is_sound(settings: Settings, cabinet: Cabinet, parts: [Part]) -> Boo
     and none_goes_through(settings, parts)
 }
 
-spec fn is_side(part: Part) -> Bool { part.kind is :left_side | :right_side }
+spec fn is_side(kind: PartKind) -> Bool { kind is :left_side | :right_side }
 
-spec fn is_on_left(part: Part) -> Bool { part.kind is :left_side | :left_door }
+spec fn is_on_left(kind: PartKind) -> Bool { kind is :left_side | :left_door }
+
+// Whether a door hangs on the same hand of the cabinet as this part.
+pub spec fn has_door(cabinet: Cabinet, kind: PartKind) -> Bool {
+  cabinet.hinges > 0 and (cabinet.hinged is :both or (cabinet.hinged is :left) == is_on_left(kind))
+}
+
+// There's one of each side, and one of each door that the job asks for.
+pub spec fn has_its_parts(cabinet: Cabinet, parts: [Part]) -> Bool {
+  every kind: PartKind {
+    parts.count(part => part.kind == kind)
+      == if is_side(kind) or has_door(cabinet, kind) { 1 } else { 0 }
+  }
+}
+
+// The terms below read sizes from the parts and their holes. This ties each of those to the job.
+pub spec fn sizes_are_the_jobs(settings: Settings, cabinet: Cabinet, parts: [Part]) -> Bool {
+  every part in parts {
+    is_cut_to_size(settings, cabinet, part)
+      and every hole in part.holes { is_bored_to_size(settings, hole) }
+  }
+}
+
+// A door covers the opening, and reaches past it by the overlay at the top and at the bottom.
+pub spec fn is_cut_to_size(settings: Settings, cabinet: Cabinet, part: Part) -> Bool {
+  if is_side(part.kind) {
+    return part.bottom == 0 and part.height == cabinet.height and part.width == cabinet.depth
+  }
+
+  opening_top = cabinet.height.units - settings.thickness.units
+  part.bottom.units + cabinet.overlay.units == settings.thickness.units
+    and part.bottom.units + part.height.units == opening_top + cabinet.overlay.units
+    and part.width is none
+}
+
+pub spec fn is_bored_to_size(settings: Settings, hole: Hole) -> Bool {
+  hole.depth == settings.hole_depth
+    and hole.diameter.units == if hole.kind is :cup { 350 } else { 50 }
+}
 
 // Each pin hole is in one of the two rows, on the grid and in a shelf range.
 pub spec fn pins_are_on_grid(settings: Settings, cabinet: Cabinet, parts: [Part]) -> Bool {
   every part in parts {
     every hole in part.holes {
       if hole.kind is :pin {
-        is_side(part)
+        is_side(part.kind)
           and is_on_grid(settings.system_line, hole.y)
           and is_in_range(cabinet.shelves, hole.y)
           and (hole.x == settings.setback or hole.x + settings.setback == cabinet.depth)
@@ -63,7 +103,7 @@ pub spec fn cups_meet_plates(settings: Settings, parts: [Part]) -> Bool {
   parts.size >= 2 and every door in parts {
     every cup in door.holes {
       if cup.kind is :cup {
-        side = if is_on_left(door) { parts[0] } else { parts[1] }
+        side = if is_on_left(door.kind) { parts[0] } else { parts[1] }
         has_plate(settings, side.holes, door.bottom.units + cup.y.units - side.bottom.units)
       }
     }
@@ -104,7 +144,7 @@ pub spec fn collide(part: Part, hole: Hole, side: Part, pin: Hole, clearance: Mm
   reach = hole.diameter.units + pin.diameter.units + 2 * clearance.units
   hole.kind is :cup | :plate
     and pin.kind is :pin
-    and is_on_left(part) == is_on_left(side)
+    and is_on_left(part.kind) == is_on_left(side.kind)
     and 4 * (rise * rise + run * run) < reach * reach
 }
 
