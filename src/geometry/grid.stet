@@ -35,7 +35,7 @@ pub fn heights_in(system_line: Length, ranges: [ShelfRange]) -> List<Mm> {
 
 // Returns the height nearest to `y` that's halfway between two grid lines, or the lower of two
 // that are equally near.
-pub fn nearest_midpoint(system_line: Length, y: Length) -> Mm {
+pub fn nearest_midpoint(system_line: Length, y: Mm) -> Mm {
   claim is_on_grid(system_line, result - 16) and y - 16 <= result < y + 16
 
   line_above = system_line + pitch * (y - system_line).units.ceil_div(pitch.units)

@@ -11,7 +11,9 @@ pub fn lay_out(settings: Settings, cabinet: Cabinet) -> List<Part> fails Refusal
   claim if succeeds { promises.sizes_are_the_jobs(settings, cabinet, result) }
   claim if succeeds { promises.pins_are_on_grid(settings, cabinet, result) }
   claim if succeeds { promises.no_pin_is_missing(settings, cabinet, result) }
+  claim if succeeds { promises.doors_have_their_cups(settings, cabinet, result) }
   claim if succeeds { promises.cups_meet_plates(settings, result) }
+  claim if succeeds { promises.no_hole_is_stray(settings, cabinet, result) }
   claim if succeeds { promises.none_goes_through(settings, result) }
 
   pins = pin_holes(settings, cabinet)
@@ -57,10 +59,14 @@ fn pin_holes(settings: Settings, cabinet: Cabinet) -> List<Hole> fails Refusal {
 // Returns the heights of the hinges' centres on the side, from the bottom up. Each is halfway
 // between two grid lines, so that its plate's two screws are on the grid.
 fn hinge_heights(settings: Settings, cabinet: Cabinet) -> List<Mm> fails Refusal {
+  claim if succeeds {
+    result.size == cabinet.hinges
+      and every index, y in result { y.units == promises.hinge_height(settings, cabinet, index) }
+  }
+
   var heights = List<Mm>()
   for index in 0..cabinet.hinges {
-    ideal = evenly_spaced(settings, cabinet, index) else fail Refusal.hinges_crowded
-    height = grid.nearest_midpoint(settings.system_line, ideal)
+    height = hinge_height(settings, cabinet, index)
     if heights.last() is some(below) and height - below <= HoleKind.cup.diameter {
       fail Refusal.hinges_crowded
     }
@@ -71,12 +77,19 @@ fn hinge_heights(settings: Settings, cabinet: Cabinet) -> List<Mm> fails Refusal
   heights
 }
 
-// Returns none if the hinge would be below the cabinet. It rounds up, because a height that's
-// rounded down onto a grid line would look like a tie, and go to the midpoint below.
-fn evenly_spaced(settings: Settings, cabinet: Cabinet, index: Size) -> Length? {
+fn hinge_height(settings: Settings, cabinet: Cabinet, index: Size) -> Mm {
+  require index < cabinet.hinges
+  claim result.units == promises.hinge_height(settings, cabinet, index)
+
+  grid.nearest_midpoint(settings.system_line, evenly_spaced(settings, cabinet, index))
+}
+
+// It rounds up, because a height that's rounded down onto a grid line would look like a tie, and go
+// to the midpoint below.
+fn evenly_spaced(settings: Settings, cabinet: Cabinet, index: Size) -> Mm {
   if cabinet.hinges == 1 { return cabinet.height.div(2, :ceiling) }
   span = cabinet.height - settings.hinge_offset * 2
-  Length.of(settings.hinge_offset + (span * index).div(cabinet.hinges - 1, :ceiling))
+  settings.hinge_offset + (span * index).div(cabinet.hinges - 1, :ceiling)
 }
 
 fn side(kind: PartKind, settings: Settings, cabinet: Cabinet, pins: [Hole], hinges: [Mm]) -> Part {

@@ -11,7 +11,9 @@ pub spec fn is_sound(settings: Settings, cabinet: Cabinet, parts: [Part]) -> Boo
     and sizes_are_the_jobs(settings, cabinet, parts)
     and pins_are_on_grid(settings, cabinet, parts)
     and no_pin_is_missing(settings, cabinet, parts)
+    and doors_have_their_cups(settings, cabinet, parts)
     and cups_meet_plates(settings, parts)
+    and no_hole_is_stray(settings, cabinet, parts)
     and keeps_clearance(parts, settings.clearance)
     and no_edge_is_broken(parts)
     and none_goes_through(settings, parts)
@@ -63,14 +65,15 @@ pub spec fn is_bored_to_size(settings: Settings, hole: Hole) -> Bool {
 pub spec fn pins_are_on_grid(settings: Settings, cabinet: Cabinet, parts: [Part]) -> Bool {
   every part in parts {
     every hole in part.holes {
-      if hole.kind is :pin {
-        is_side(part.kind)
-          and is_on_grid(settings.system_line, hole.y)
-          and is_in_range(cabinet.shelves, hole.y)
-          and (hole.x == settings.setback or hole.x + settings.setback == cabinet.depth)
-      }
+      if hole.kind is :pin { is_side(part.kind) and is_in_row(settings, cabinet, hole) }
     }
   }
+}
+
+pub spec fn is_in_row(settings: Settings, cabinet: Cabinet, hole: Hole) -> Bool {
+  is_on_grid(settings.system_line, hole.y)
+    and is_in_range(cabinet.shelves, hole.y)
+    and (hole.x == settings.setback or hole.x + settings.setback == cabinet.depth)
 }
 
 // Both sides have a hole in each row, on every grid line that's in a shelf range.
@@ -94,6 +97,71 @@ pub spec fn has_both_rows(settings: Settings, cabinet: Cabinet, holes: [Hole]) -
 pub spec fn has_hole(holes: [Hole], kind: HoleKind, x: Int, y: Int) -> Bool {
   any hole in holes {
     hole.kind == kind and hole.x.units == x and hole.y.units == y
+  }
+}
+
+// The height on the side of the hinge that has `index` others below it.
+pub spec fn hinge_height(settings: Settings, cabinet: Cabinet, index: Int) -> Int {
+  // It's the nearest midpoint to its even spacing, and the lower one in a tie.
+  claim (result + 160 - settings.system_line.units) % 320 == 0
+  claim gaps(cabinet) * (result - 160)
+    < even_spacing(settings, cabinet, index)
+    <= gaps(cabinet) * (result + 160)
+
+  above_line = even_spacing(settings, cabinet, index) - gaps(cabinet) * settings.system_line.units
+  settings.system_line.units + 320 * above_line.ceil_div(320 * gaps(cabinet)) - 160
+}
+
+// A single hinge has a gap on each side of it.
+pub spec fn gaps(cabinet: Cabinet) -> Int {
+  if cabinet.hinges <= 1 { 2 } else { cabinet.hinges - 1 }
+}
+
+// Where the hinge would be if there were no grid, times `gaps`, so that nothing is rounded.
+pub spec fn even_spacing(settings: Settings, cabinet: Cabinet, index: Int) -> Int {
+  if cabinet.hinges <= 1 { return cabinet.height.units }
+  lowest = settings.hinge_offset.units
+  highest = cabinet.height.units - lowest
+  lowest * gaps(cabinet) + (highest - lowest) * index
+}
+
+// Each door has a cup for each hinge, which is at that hinge's height once the door is hung.
+pub spec fn doors_have_their_cups(settings: Settings, cabinet: Cabinet, parts: [Part]) -> Bool {
+  every door in parts {
+    if not is_side(door.kind) {
+      door.holes.size == cabinet.hinges
+        and every index, cup in door.holes { is_cup_of(settings, cabinet, index, cup) }
+    }
+  }
+}
+
+pub spec fn is_cup_of(settings: Settings, cabinet: Cabinet, index: Int, hole: Hole) -> Bool {
+  hung = hole.y.units + settings.thickness.units - cabinet.overlay.units
+  hole.kind is :cup
+    and hole.x == settings.cup_inset
+    and hung == hinge_height(settings, cabinet, index)
+}
+
+pub spec fn is_screw_of(settings: Settings, cabinet: Cabinet, index: Int, hole: Hole) -> Bool {
+  rise = hole.y.units - hinge_height(settings, cabinet, index)
+  hole.kind is :plate and hole.x == settings.plate_setback and (rise == 160 or rise == -160)
+}
+
+// Nothing is bored that the job doesn't call for.
+pub spec fn no_hole_is_stray(settings: Settings, cabinet: Cabinet, parts: [Part]) -> Bool {
+  every part in parts {
+    every hole in part.holes { is_called_for(settings, cabinet, part.kind, hole) }
+  }
+}
+
+pub spec fn is_called_for(settings: Settings, cabinet: Cabinet, on: PartKind, hole: Hole) -> Bool {
+  if hole.kind is :pin { return is_side(on) and is_in_row(settings, cabinet, hole) }
+  has_door(cabinet, on) and any index in 0..cabinet.hinges {
+    if is_side(on) {
+      is_screw_of(settings, cabinet, index, hole)
+    } else {
+      is_cup_of(settings, cabinet, index, hole)
+    }
   }
 }
 
