@@ -1,5 +1,6 @@
 // Where a cabinet's holes go. Whether they're safe to bore there is decided in plan.stet.
 import ./grid
+import ./grounds
 import ./job { Cabinet, Length, Mm, Settings, ShelfRange }
 import ./part { Hole, HoleKind, Part, PartKind }
 import ./promises
@@ -15,6 +16,8 @@ pub fn lay_out(settings: Settings, cabinet: Cabinet) -> List<Part> fails Refusal
   claim if succeeds { promises.cups_meet_plates(settings, result) }
   claim if succeeds { promises.no_hole_is_stray(settings, cabinet, result) }
   claim if succeeds { promises.none_goes_through(settings, result) }
+  claim if succeeds { grounds.has_room(settings, cabinet) }
+  claim if fails refusal { grounds.is_grounded(settings, cabinet, refusal) }
 
   pins = pin_holes(settings, cabinet)
   hinges = hinge_heights(settings, cabinet)

@@ -3,6 +3,7 @@ pub module
 
 import bytes { Bytes }
 import ./clearance
+import ./grounds
 import ./job { Cabinet, Job, Name, Settings }
 import ./layout
 import ./part { Part }
@@ -30,6 +31,18 @@ pub fn plan_job(job: Job) -> Plan fails JobRefused {
     every name, _ in result.parts { job.cabinets.has(name) }
   }
 
+  claim if succeeds {
+    every _, cabinet in job.cabinets { grounds.has_room(job.settings, cabinet) }
+  }
+
+  // A job is refused only for a fault that one of its cabinets has.
+  claim if fails refused {
+    refused.cabinets.size > 0 and every (name, refusal) in refused.cabinets {
+      job.cabinets.get(name) is some(cabinet)
+        and grounds.is_grounded(job.settings, cabinet, refusal)
+    }
+  }
+
   var planned = Map<Name, List<Part>>(), refused = List<(Name, Refusal)>()
   for name, cabinet in job.cabinets {
     planned[name] = plan_cabinet(job.settings, cabinet) catch refusal {
@@ -44,6 +57,8 @@ pub fn plan_job(job: Job) -> Plan fails JobRefused {
 
 fn plan_cabinet(settings: Settings, cabinet: Cabinet) -> List<Part> fails Refusal {
   claim if succeeds { promises.is_sound(settings, cabinet, result) }
+  claim if succeeds { grounds.has_room(settings, cabinet) }
+  claim if fails refusal { grounds.is_grounded(settings, cabinet, refusal) }
 
   parts = layout.lay_out(settings, cabinet)
   check_edges(parts)

@@ -1,0 +1,82 @@
+// The terms for claims about refusals: what each one says of the job. Without these, a planner that
+// refused everything would keep all of its promises.
+import ./clearance { Collision }
+import ./grid { is_on_grid }
+import ./job { Cabinet, Mm, Settings, ShelfRange }
+import ./part { Hole, Part, PartKind }
+import ./promises
+import ./refusal { Refusal }
+
+// What the refusal says is true of this cabinet.
+pub spec fn is_grounded(settings: Settings, cabinet: Cabinet, refusal: Refusal) -> Bool {
+  match refusal {
+    :range_above_top(range) => cabinet.shelves.has(range) and range.to > cabinet.height
+    :range_misses_grid(range) => cabinet.shelves.has(range) and not has_grid_line(settings, range)
+    :rows_meet => do_rows_meet(settings, cabinet)
+    :hinges_crowded => do_cups_meet(settings, cabinet)
+    :off_edge(kind, hole) => breaks_edge(settings, cabinet, kind, hole)
+    :too_close(collisions, clearance) => clearance == settings.clearance
+      and collisions.size > 0
+      and every found in collisions { is_real(settings, cabinet, found) }
+  }
+}
+
+// There are no grounds for the first four refusals. The other two are ruled out by `is_sound`.
+pub spec fn has_room(settings: Settings, cabinet: Cabinet) -> Bool {
+  do_ranges_fit(settings, cabinet)
+    and not do_rows_meet(settings, cabinet)
+    and not do_cups_meet(settings, cabinet)
+}
+
+pub spec fn do_ranges_fit(settings: Settings, cabinet: Cabinet) -> Bool {
+  every range in cabinet.shelves {
+    range.to <= cabinet.height and has_grid_line(settings, range)
+  }
+}
+
+pub spec fn has_grid_line(settings: Settings, range: ShelfRange) -> Bool {
+  any y: Mm {
+    is_on_grid(settings.system_line, y) and range.from <= y <= range.to
+  }
+}
+
+pub spec fn do_rows_meet(settings: Settings, cabinet: Cabinet) -> Bool {
+  cabinet.shelves.size > 0 and cabinet.depth.units - 2 * settings.setback.units <= 50
+}
+
+pub spec fn do_cups_meet(settings: Settings, cabinet: Cabinet) -> Bool {
+  any index in 1..cabinet.hinges {
+    promises.hinge_height(settings, cabinet, index)
+      <= promises.hinge_height(settings, cabinet, index - 1) + 350
+  }
+}
+
+spec fn breaks_edge(settings: Settings, cabinet: Cabinet, kind: PartKind, hole: Hole) -> Bool {
+  is_wanted(settings, cabinet, kind, hole) and every part: Part {
+    if is_blank(settings, cabinet, kind, part) { not promises.is_inside(part, hole) }
+  }
+}
+
+// The job calls for both holes, and they collide.
+spec fn is_real(settings: Settings, cabinet: Cabinet, found: Collision) -> Bool {
+  is_wanted(settings, cabinet, found.part, found.hole)
+    and is_wanted(settings, cabinet, found.side, found.pin)
+    and every part: Part {
+      every side: Part {
+        if is_blank(settings, cabinet, found.part, part)
+            and is_blank(settings, cabinet, found.side, side) {
+          promises.collide(part, found.hole, side, found.pin, settings.clearance)
+        }
+      }
+    }
+}
+
+spec fn is_wanted(settings: Settings, cabinet: Cabinet, kind: PartKind, hole: Hole) -> Bool {
+  promises.is_called_for(settings, cabinet, kind, hole)
+    and promises.is_bored_to_size(settings, hole)
+}
+
+// The part is this one of the cabinet's, whatever holes it has.
+spec fn is_blank(settings: Settings, cabinet: Cabinet, kind: PartKind, part: Part) -> Bool {
+  part.kind == kind and promises.is_cut_to_size(settings, cabinet, part)
+}
