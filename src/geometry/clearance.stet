@@ -16,12 +16,28 @@ pub fn collisions(parts: [Part], clearance: Length) -> List<Collision> {
     }
   }
 
-  parts.flat_map(part => parts.flat_map(side => collisions_between(part, side, clearance)))
+  claim every part in parts {
+    every side in parts { promises.names_all(part, side, clearance, result) }
+  }
+
+  parts.flat_map(part => collisions_of(part, parts, clearance))
+}
+
+fn collisions_of(part: Part, sides: [Part], clearance: Length) -> List<Collision> {
+  claim result.is_empty() == every side in sides { promises.are_clear(part, side, clearance) }
+  claim every found in result {
+    any side in sides { promises.is_between(part, side, clearance, found) }
+  }
+
+  claim every side in sides { promises.names_all(part, side, clearance, result) }
+
+  sides.flat_map(side => collisions_between(part, side, clearance))
 }
 
 fn collisions_between(part: Part, side: Part, clearance: Length) -> List<Collision> {
   claim result.is_empty() == promises.are_clear(part, side, clearance)
   claim every found in result { promises.is_between(part, side, clearance, found) }
+  claim promises.names_all(part, side, clearance, result)
 
   part.holes.filter_map(hole => {
     pin = try nearest_collision(part, hole, side, clearance)
@@ -33,6 +49,15 @@ fn nearest_collision(part: Part, hole: Hole, side: Part, clearance: Length) -> H
   claim match result {
     some(pin) => side.holes.has(pin) and promises.collide(part, hole, side, pin, clearance)
     none => every pin in side.holes { not promises.collide(part, hole, side, pin, clearance) }
+  }
+
+  claim if result is some(nearest) {
+    every pin in side.holes {
+      if promises.collide(part, hole, side, pin, clearance) {
+        promises.squared_gap(part, hole, side, nearest)
+          <= promises.squared_gap(part, hole, side, pin)
+      }
+    }
   }
 
   if hole.kind is :pin or part.kind.is_left != side.kind.is_left { return none }

@@ -9,6 +9,7 @@ import ./layout
 import ./part { Part }
 import ./promises
 import ./refusal { Refusal }
+import ./spacing
 
 // A job and each cabinet's parts. A Plan comes from `plan_job`, or is read back from a journal, so
 // a job can't be printed or saved until it has passed its checks.
@@ -64,6 +65,7 @@ fn plan_cabinet(settings: Settings, cabinet: Cabinet) -> List<Part> fails Refusa
   check_edges(parts)
   collisions = clearance.collisions(parts, settings.clearance)
   if not collisions.is_empty() { fail Refusal.too_close(collisions, settings.clearance) }
+  proof spacing.holes_are_apart(settings, cabinet, parts)
   parts
 }
 

@@ -17,6 +17,7 @@ pub spec fn is_sound(settings: Settings, cabinet: Cabinet, parts: [Part]) -> Boo
     and keeps_clearance(parts, settings.clearance)
     and no_edge_is_broken(parts)
     and none_goes_through(settings, parts)
+    and no_holes_merge(parts)
 }
 
 spec fn is_side(kind: PartKind) -> Bool { kind is :left_side | :right_side }
@@ -195,6 +196,22 @@ pub spec fn are_clear(part: Part, side: Part, clearance: Mm) -> Bool {
   }
 }
 
+// Each cup or screw that collides with a pin hole is named, with one that's at least as near.
+pub spec fn names_all(part: Part, side: Part, clearance: Mm, collisions: [Collision]) -> Bool {
+  every hole in part.holes {
+    every pin in side.holes {
+      if collide(part, hole, side, pin, clearance) {
+        any found in collisions {
+          found.part == part.kind
+            and found.hole == hole
+            and found.side == side.kind
+            and squared_gap(part, hole, side, found.pin) <= squared_gap(part, hole, side, pin)
+        }
+      }
+    }
+  }
+}
+
 // The collision names a hole in each of these parts, and those two do collide.
 pub spec fn is_between(part: Part, side: Part, clearance: Mm, found: Collision) -> Bool {
   found.part == part.kind
@@ -207,13 +224,18 @@ pub spec fn is_between(part: Part, side: Part, clearance: Mm, found: Collision) 
 // A cup or a screw has its edge less than the clearance from that of a pin hole, on its own side of
 // the assembled cabinet.
 pub spec fn collide(part: Part, hole: Hole, side: Part, pin: Hole, clearance: Mm) -> Bool {
-  rise = part.bottom.units + hole.y.units - side.bottom.units - pin.y.units
-  run = if hole.kind is :cup { 0 } else { hole.x.units - pin.x.units }
   reach = hole.diameter.units + pin.diameter.units + 2 * clearance.units
   hole.kind is :cup | :plate
     and pin.kind is :pin
     and is_on_left(part.kind) == is_on_left(side.kind)
-    and 4 * (rise * rise + run * run) < reach * reach
+    and 4 * squared_gap(part, hole, side, pin) < reach * reach
+}
+
+// Between their centres.
+pub spec fn squared_gap(part: Part, hole: Hole, side: Part, pin: Hole) -> Int {
+  rise = part.bottom.units + hole.y.units - side.bottom.units - pin.y.units
+  run = if hole.kind is :cup { 0 } else { hole.x.units - pin.x.units }
+  rise * rise + run * run
 }
 
 // The hole leaves wood on every side of it.
@@ -222,6 +244,22 @@ pub spec fn is_inside(part: Part, hole: Hole) -> Bool {
   diameter < 2 * hole.y.units < 2 * part.height.units - diameter
     and diameter < 2 * hole.x.units
     and (if part.width is some(width) { 2 * hole.x.units < 2 * width.units - diameter })
+}
+
+// No hole runs into another, which would leave a pin or a screw with nothing to hold it.
+pub spec fn no_holes_merge(parts: [Part]) -> Bool {
+  every part in parts {
+    every one in part.holes {
+      every other in part.holes { one == other or not overlap(one, other) }
+    }
+  }
+}
+
+pub spec fn overlap(one: Hole, other: Hole) -> Bool {
+  rise = one.y.units - other.y.units
+  run = one.x.units - other.x.units
+  reach = one.diameter.units + other.diameter.units
+  4 * (rise * rise + run * run) < reach * reach
 }
 
 pub spec fn no_edge_is_broken(parts: [Part]) -> Bool {
