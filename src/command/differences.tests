@@ -1,4 +1,5 @@
-import geometry/job { Job, ShelfRange }
+import geometry/job { Hinged, Job, ShelfRange }
+import geometry/model
 import geometry/plan
 
 const base = Cabinet {
@@ -32,6 +33,35 @@ test "a change that moves no hole is still shown, and a new order isn't" {
   expect between(before, plan_of([("b", base), ("a", base)])) == ""
   expect between(before, plan_of([("a", base), ("b", base)], Settings { clearance: 8 }))
     == "settings: clearance 5.0 -> 8.0\n"
+}
+
+test "each field that changes is shown under its own name, with its own values" {
+  // No two fields have the same value, so none can stand in for another.
+  entered = """
+    \{"settings": \{"system_line": 9.5, "setback": 50, "clearance": 4, "thickness": 19,
+      "hole_depth": 12, "hinge_offset": 100, "cup_inset": 21.5, "plate_setback": 28},
+    "cabinets": \{"a": \{"height": 720, "depth": 560, "shelves": [\{"from": 300, "to": 360}],
+      "overlay": 16, "hinges": 2, "hinged": "left"}}}
+    """
+  (was, now, shown) = each(
+    ("9.5", "10", "settings: system_line 9.5 -> 10.0"),
+    ("50", "51", "settings: setback 50.0 -> 51.0"),
+    ("4,", "4.1,", "settings: clearance 4.0 -> 4.1"),
+    ("19", "25", "settings: thickness 19.0 -> 25.0"),
+    ("12", "14", "settings: hole_depth 12.0 -> 14.0"),
+    ("100", "140", "settings: hinge_offset 100.0 -> 140.0"),
+    ("21.5", "23", "settings: cup_inset 21.5 -> 23.0"),
+    ("28", "20", "settings: plate_setback 28.0 -> 20.0"),
+    ("720", "780", "cabinet a: height 720.0 -> 780.0"),
+    ("560", "300", "cabinet a: depth 560.0 -> 300.0"),
+    ("360", "361", "cabinet a: shelves [300.0 to 360.0] -> [300.0 to 361.0]"),
+    ("16", "0", "cabinet a: overlay 16.0 -> 0.0"),
+    (": 2,", ": 0,", "cabinet a: hinges 2 -> 0"),
+    ("left", "both", "cabinet a: hinged left -> both"),
+  )
+  before = plan.plan_job(job.parse(entered))
+  after = plan.plan_job(job.parse(entered.replace(was, now)))
+  expect between(before, after).lines().filter(line => line.contains(" -> ")) == [shown]
 }
 
 test "a cabinet that comes or goes is shown with all of its parts" {
@@ -88,14 +118,40 @@ fn facts(text: Str, mark: Str) -> Set<Text> {
   found
 }
 
+fn expect_just_the_changes(first: Plan, second: Plan) {
+  shown = between(first, second)
+  before = facts(listing.patterns(first), "")
+  after = facts(listing.patterns(second), "")
+  expect facts(shown, "- ") == before.difference(after)
+  expect facts(shown, "+ ") == after.difference(before)
+  expect shown.is_empty() == (first == second)
+}
+
 test "a diff has just the lines that one printed revision has and the other lacks" (
   first: Sketch,
   second: Sketch,
 ) {
-  shown = between(first.plan(), second.plan())
-  before = facts(listing.patterns(first.plan()), "")
-  after = facts(listing.patterns(second.plan()), "")
-  expect facts(shown, "- ") == before.difference(after)
-  expect facts(shown, "+ ") == after.difference(before)
-  expect shown.is_empty() == (first.plan() == second.plan())
+  expect_just_the_changes(first.plan(), second.plan())
+}
+
+// Leaves out the cabinets that would be refused.
+fn plan_for(sketch: model.Sketch, settings: Settings) -> Plan {
+  var cabinets = List<(Name, Cabinet)>()
+  for (name, hinges, hinged) in [
+    ("open", 0, Hinged.left),
+    ("single", 1, :right),
+    ("pair", 2, :both),
+  ] {
+    cabinet = sketch.cabinet(hinges, hinged)
+    _ = plan_of([(name, cabinet)], settings) catch _ { continue }
+    cabinets.push((name, cabinet))
+  }
+
+  plan_of(cabinets, settings)
+}
+
+test "so does a diff between any two shops' settings" (first: model.Sketch, second: model.Sketch) {
+  before = plan_for(first, first.settings())
+  expect_just_the_changes(before, plan_for(first, second.settings()))
+  expect_just_the_changes(before, plan_for(second, first.settings()))
 }
