@@ -15,6 +15,19 @@ test "a job is read in tenths of a millimetre, with the usual settings" {
   expect job.cabinets["base"].depth.units == 5605
 }
 
+test "the defaults are those in README.md" {
+  expect parse(job_file()).settings == Settings {
+    system_line: 32,
+    setback: 37,
+    clearance: 5,
+    thickness: 18,
+    hole_depth: 13,
+    hinge_offset: 80,
+    cup_inset: 22.5,
+    plate_setback: 37,
+  }
+}
+
 test "a mistake is refused, with its place" {
   expect complaint(job_file(base.replace("560.5", "560.55")))
     == "cabinets.base.depth: must have at most 1 digits after the point"
@@ -25,7 +38,7 @@ test "a mistake is refused, with its place" {
   expect complaint(job_file(base.replace(`, "hinges": 2`, ""))) == "cabinets.base.hinges: is needed"
   expect complaint(job_file(name: each("base 1", "", "a/b"))).contains("must be one word")
   expect complaint(job_file(settings: `"clearence": 20`)).ends_with("Did you mean clearance?")
-  expect complaint(job_file(settings: `"thickness": 13`))
+  expect complaint(job_file(settings: each(`"thickness": 13`, `"hole_depth": 0`)))
     == "settings: hole_depth must be more than 0 and less than thickness"
   expect complaint(job_file().replace(`{"base"`, `{"base": {` + base + `}, "base"`))
     == "cabinets.base: appears twice"
