@@ -35,7 +35,7 @@
 - One refused cabinet refuses the whole job. The refusal lists every such cabinet, and each cup or
   screw that's too close, with the nearest pin hole.
 - Saving a job that's the same as its latest revision adds no revision, so a save is safe to repeat.
-  The order of the cabinets in the file doesn't count as a change.
+  The order of the cabinets in the file doesn't count as a change. A newer planner's holes do.
 - A revision keeps the patterns that were planned for it, and prints those even if the planner changes.
 - Commands on one job wait for a save that's under way.
 - A damaged journal is reported by every command, and nothing is printed from it, added to it or

@@ -188,6 +188,42 @@ test "a revision's job file can be saved again, to go back to it" with scenarios
   })
 }
 
+// The first release saved this job, and put the hinge of its second revision at 336 and not 368.
+const old_journal = embed "samples/hall.job/"
+
+test "a revision prints as it was planned, though the planner has changed since" with scenarios {
+  with_tool(() => {
+    for (file, contents) in old_journal { scenarios.write_file("jobs/hall.job/{file}", contents) }
+    as_bored = """
+      JOB hall 2
+      PART flap left-side 704.1 300.0
+      HOLE plate 37.0 320.0 5.0 13.0
+      HOLE plate 37.0 352.0 5.0 13.0
+      END 2
+      PART flap right-side 704.1 300.0
+      END 0
+      PART flap left-door 700.1 -
+      HOLE cup 22.5 334.0 35.0 13.0
+      END 1
+
+      """
+    expect run_command("print hall") == printed(as_bored)
+
+    // The same job now has other holes, so saving it again is a change.
+    scenarios.write_file("shown", run_command("show hall").stdout)
+    expect run_command("save hall shown") == printed("saved hall revision 3\n")
+    expect run_command("print hall 2") == printed(as_bored)
+    expect run_command("diff hall 2 3").stdout.lines() == [
+      "  PART flap left-side 704.1 300.0",
+      "- HOLE plate 37.0 320.0 5.0 13.0",
+      "+ HOLE plate 37.0 384.0 5.0 13.0",
+      "  PART flap left-door 700.1 -",
+      "- HOLE cup 22.5 334.0 35.0 13.0",
+      "+ HOLE cup 22.5 366.0 35.0 13.0",
+    ]
+  })
+}
+
 test "history lists each revision, with when it was saved" with scenarios {
   with_kitchen(() => {
     scenarios.move_clock(24h)

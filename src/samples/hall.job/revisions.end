@@ -1,0 +1,2 @@
+
+1975497191 460 3 1 15
