@@ -437,3 +437,39 @@ test "damage at any byte of the log is reported by every command, or else has lo
     }
   })
 }
+
+// After a crash, the next save copies the log into its other file.
+test "a journal that has been through a crash still notices a lost file" with scenarios {
+  set_time_limit(120s)
+  with_kitchen(() => {
+    simulate(() => { _ = run_command("save kitchen deeper") })
+    expect run_command("save kitchen deeper").stdout.ends_with(" revision 2\n")
+
+    // The note isn't synced, so a power cut that came later could change it under the comparison.
+    scenarios.power_loss()
+    for file in journal_files[..2] {
+      path = "jobs/kitchen.job/{file}"
+      contents = scenarios.read_file_bytes(path) else panic("the log was saved")
+      scenarios.remove_file(path)
+      expect_damaged()
+      scenarios.write_file(path, contents)
+    }
+
+    expect run_command("save kitchen wall").stdout == "saved kitchen revision 3\n"
+  })
+}
+
+test "what a failed first save leaves behind is never taken for damage" with scenarios {
+  set_time_limit(120s)
+  with_tool(() => {
+    simulate(() => { _ = run_command("save kitchen wall") })
+    seen = run_command("print kitchen")
+    if seen.exit_code == 0 {
+      expect seen.stdout == "JOB kitchen 1\n" + wall_patterns
+    } else {
+      expect seen == failed_with(2, "there's no job named kitchen")
+    }
+
+    expect run_command("save kitchen wall").stdout.ends_with(" revision 1\n")
+  })
+}
