@@ -1,5 +1,7 @@
 // These tests run the real main on a simulated machine.
+import bytes
 import tasks
+import server/wal
 import server/scenarios {
   CommandResult, check_all_or_nothing, check_concurrent, run_command, start_command,
 }
@@ -471,5 +473,25 @@ test "what a failed first save leaves behind is never taken for damage" with sce
     }
 
     expect run_command("save kitchen wall").stdout.ends_with(" revision 1\n")
+  })
+}
+
+test "a log whose numbers repeat or skip is damaged, though each record is whole" with scenarios {
+  with_kitchen(() => {
+    stray = Revision {
+      number: each(1, 3),
+      saved_at: Moment.epoch(),
+      plan: plan.plan_job(job.parse(wall)),
+    }
+
+    scenarios.main_host().run_function(() => {
+      var log = wal.open_blocking("jobs/kitchen.job", "revisions", _ => true) catch e {
+        panic("{e}")
+      }
+
+      log.append(bytes.encode(stray)) catch e { panic("{e}") }
+    })
+
+    expect_damaged()
   })
 }

@@ -46,6 +46,19 @@ test "a screw may be exactly the clearance from a pin hole, edge to edge" {
     == "the plate screw at x=37.0 y=96.0 on left-side is closer than 27.1 mm to the shelf-pin hole at x=37.0 y=128.0 on left-side"
 }
 
+test "with no clearance, a screw may touch a pin hole but not cut into it" {
+  // The pin hole is level with the screw, and 16 above the cup, which is refused either way.
+  level_pin = Cabinet { ..base, shelves: [ShelfRange { from: 96, to: 96 }] }
+  expect not verdict(level_pin, Settings { clearance: 0, plate_setback: 42 }).contains("screw")
+  expect verdict(level_pin, Settings { clearance: 0, plate_setback: 41.9 }).contains("screw")
+}
+
+test "of several pin holes that are too close, the nearest is named" {
+  two_pins = Cabinet { ..base, shelves: [ShelfRange { from: 128, to: 160 }] }
+  reasons = verdict(two_pins, Settings { clearance: 100 }).lines()
+  expect reasons.size == 3 and reasons.all(line => line.ends_with("x=37.0 y=128.0 on left-side"))
+}
+
 test "a screw's distance is measured on the slant, and to the back row too" {
   level_pin = Cabinet { ..base, shelves: [ShelfRange { from: 96, to: 96 }], depth: 100 }
   expect verdict(level_pin, Settings { plate_setback: 60 }).contains("pin hole at x=63.0 y=96.0")
