@@ -19,7 +19,8 @@
 1. Every shelf-pin hole is on the 32 mm grid from the system line, in whole tenths of a millimetre.
 2. No hinge cup or plate screw is closer to a shelf-pin hole than the clearance. A job that breaks
    this is refused, and the refusal names both holes.
-3. The machine is never told to spoil a part, by a hole that runs off its edge or through it.
+3. The machine is never told to spoil a part, by a hole that runs off its edge, through it or into
+   another hole.
 4. A door's cups line up with the plates on its side.
 5. A revision that was saved reads back the same, whatever crashes, and none is ever half saved.
 6. A job's revisions are numbered 1, 2, 3 and so on, with no gap and no number used twice.

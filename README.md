@@ -58,28 +58,54 @@ left and right parts are mirror images, and y is from the part's bottom edge. `d
 designer changed, and marks with `-` and `+` the PART and HOLE lines that only one revision has.
 
 ## What's proved
-For every job that the planner accepts:
+For every job that the planner accepts, whatever its settings:
+- Each cabinet has two sides and just the doors that it asks for. Their sizes, how high a door
+  hangs, and each hole's diameter and depth are those that the job gives.
 - Every pin hole is on the 32 mm grid from the system line, at the setback and in a shelf range.
   Both sides have both rows, with no hole missing.
+- Each door has one cup for each hinge, at the cup inset. With the door hung, the cup is at the
+  midpoint of the grid that's nearest to its even spacing, with a plate screw 16 mm above and below
+  it on that side. There are no other holes.
 - No cup or plate screw is closer to a pin hole on its side than the clearance, measured as
-  [NOTES.md](NOTES.md) says. The check for that finds something only if there's a collision, and
-  each pair of holes that it names does collide.
-- No hole reaches an edge of its part, or goes through it. A door's far edge isn't known, since a
-  job gives no widths.
-- Each cup is level with the middle of a pair of plate screws.
+  [NOTES.md](NOTES.md) says.
+- No hole reaches an edge of its part, goes through it or cuts into a different hole. A door's far
+  edge isn't known, since a job gives no widths.
+- Each shelf range is within its cabinet and has a grid line, and neither the pin rows nor the cups
+  touch.
+
+For every job that it refuses:
+- It names a cabinet, and each fault that it names is one that the cabinet really has. So a sound
+  job is never refused.
+- The check of the clearance finds every cup and screw that's too close, each with its nearest pin
+  hole. The job calls for both holes of each pair that's named, and they do collide.
 
 For revisions:
-- A save writes at most one record, which decodes as the new plan under the next number. It reports
-  success only after the journal has said that the record is on the disk.
-- A journal is replayed only while its numbers go up by one, starting at 1.
+- A save writes at most one record, which decodes as the new plan under the number after the last
+  one replayed. It reports success only after the journal has said that the record is on the disk.
+- Replaying accepts a revision just when its number is the next, starting at 1.
+- A journal's files are checked before a save opens them, and before a read succeeds.
+
+These proofs begin with a job that has been read, and end with its parts and holes as values. They
+don't rule out a panic. The limits on a length, a name and the hole depth are checked at run time,
+as a job is read. A saved revision isn't checked against the rules again when it's printed.
 
 ## What's only tested
-- That a sound cabinet is accepted, and how many hinges it gets and where, against a slow model.
+- That the planner doesn't panic, which of several faults it reports, and that it lists each hole
+  once and in order. A slow model checks these, and all of the geometry above, with every setting.
+- That a refusal lists every cabinet at fault, and prints all that the check of the clearance found.
 - That revisions read back the same, with no gap in their numbers, after a kill, a power cut or a
   disk error at each step of a save, and when several commands run at once.
-- That a damaged or shortened journal is reported.
+- That every command refuses a journal that's damaged, shortened, emptied or wrongly numbered, or
+  that has lost a file, and leaves it as it is.
+- That a revision from an older planner prints as it was planned.
 - Reading job files, the wording of refusals and the printed lines.
-- That a diff has exactly the lines by which two printed revisions differ.
+- That a diff names each field that changed, and has exactly the lines by which two printed
+  revisions differ.
+
+Two kinds of damage look just like a crash during a save, so they aren't noticed, and the lost
+numbers are used again. One is both log files cut to their first few bytes. The other needs
+revisions.end to be lost too, as a power cut just after a save can do: then damage to the latest
+revision, a log that's cut short, or the loss of both log files goes unseen.
 
 Each command replays the job's whole journal. That takes under a second for two revisions of 5,000
 cabinets, or for 200 revisions of 20.
