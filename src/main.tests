@@ -411,6 +411,33 @@ fn expect_damaged() {
   expect journal_contents() == before
 }
 
+fn journal_file(name: Str) -> List<u8> {
+  scenarios.read_file_bytes("jobs/kitchen.job/{name}") else panic("the journal has no {name}")
+}
+
+test "a lost revision is noticed, though a power cut left the log's note out of date"
+    with scenarios {
+  with_kitchen(() => {
+    first_note = journal_file("revisions.end")
+    expect run_command("save kitchen deeper") == printed("saved kitchen revision 2\n")
+    scenarios.write_file("jobs/kitchen.job/revisions.end", first_note)
+
+    // Each revision of the wall takes some 400 bytes.
+    scenarios.write_file("jobs/kitchen.job/revisions.0", journal_file("revisions.0")[..500])
+    expect_damaged()
+  })
+}
+
+test "a log whose files are both cut to a few bytes isn't taken for a new job" with scenarios {
+  with_kitchen(() => {
+    for file in journal_files[..2] {
+      scenarios.write_file("jobs/kitchen.job/{file}", journal_file(file)[..1])
+    }
+
+    expect_damaged()
+  })
+}
+
 // Two revisions of the wall take less than this.
 type Offset = Int where 0 <= it < 1000
 
