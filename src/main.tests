@@ -386,10 +386,6 @@ test "whichever files are lost or emptied, every command agrees, and no number i
     if log is :kept and spare is not :removed {
       expect run_command("print kitchen 1") == printed("JOB kitchen 1\n" + wall_patterns)
       expect run_command("save kitchen wall") == printed("saved kitchen revision 3\n")
-    } else if log is not :kept and spare is not :kept and note is :removed {
-      // Nothing is left to tell this from a crash at the start of a job's first save.
-      expect run_command("print kitchen") == failed_with(2, "there's no job named kitchen")
-      expect run_command("save kitchen wall").stdout == "saved kitchen revision 1\n"
     } else {
       expect_damaged()
     }
@@ -464,6 +460,54 @@ test "damage at any byte of the log is reported by every command, or else has lo
     } else {
       expect_damaged()
     }
+  })
+}
+
+type Mishap = spared | removed | cut(Offset) | flipped(Offset) | out_of_date
+
+// `earlier` is what the file held after the job's first save.
+fn suffer(file: Str, mishap: Mishap, earlier: [u8]) {
+  path: Text = "jobs/kitchen.job/{file}"
+  var contents = journal_file(file)
+  match mishap {
+    :spared => return
+    :removed => return scenarios.remove_file(path)
+    :cut(size) => contents.truncate(size)
+    :flipped(at) => if at < contents.size { contents[at] ^= 1 }
+    :out_of_date => contents = copy earlier
+  }
+
+  scenarios.write_file(path, contents)
+}
+
+// After revisions 1 and 2 were saved, either they're both there or the journal is refused.
+fn expect_no_silent_loss() {
+  if run_command("print kitchen").exit_code != 0 { return expect_damaged() }
+  expect run_command("print kitchen 1") == printed("JOB kitchen 1\n" + wall_patterns)
+  expect run_command("print kitchen 2")
+    == printed("JOB kitchen 2\n" + run_command("preview deeper").stdout)
+  expect run_command("save kitchen wall").stdout.ends_with(" revision 3\n")
+}
+
+test "whatever befalls the log's three files, a saved revision is there or its loss is reported" (
+  mishaps: [Mishap; 3],
+) with scenarios {
+  with_kitchen(() => {
+    earlier = journal_files.map(file => journal_file(file))
+    expect run_command("save kitchen deeper") == printed("saved kitchen revision 2\n")
+    for at, file in journal_files { suffer(file, mishaps[at], earlier[at]) }
+    expect_no_silent_loss()
+  })
+}
+
+test "so it is when a save was interrupted and repeated, and then the power failed" with scenarios {
+  set_time_limit(120s)
+  with_kitchen(() => {
+    simulate(() => { _ = run_command("save kitchen deeper") })
+    expect run_command("save kitchen deeper").stdout.ends_with(" revision 2\n")
+    scenarios.power_loss()
+    for file in journal_files[..2] { suffer(file, :cut(500), []) }
+    expect_no_silent_loss()
   })
 }
 
