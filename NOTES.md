@@ -40,4 +40,6 @@
 - A revision keeps the patterns that were planned for it, and prints those even if the planner changes.
 - Commands on one job wait for a save that's under way.
 - A damaged journal is reported by every command, and nothing is printed from it, added to it or
-  repaired. That includes one that has lost revisions.0 or revisions.1.
+  repaired. That includes one that has lost revisions.0 or revisions.1, or any revision that a save
+  reported.
+- A save that fails with "Try again" may have added its revision. Repeating it gives the number.

@@ -19,6 +19,10 @@ Jobs are kept in ./jobs, or in the folder that `--data DIR` names. A job's first
 standard error that it started a new journal. The exit code is 1 if a cabinet is refused, 2 for a
 mistake in the command or the job file, and 3 for trouble with the disk or a damaged journal.
 
+If a job's journal is damaged, restore the whole of its folder, NAME.job, from a backup. If it has
+only lost its end, you can instead remove revisions.end and last-saved from that folder, and go on
+with the revisions that are left. The lost numbers are then used again.
+
 A refusal names both holes:
 
     boring: cabinet base is refused: the hinge cup at x=22.5 y=622.0 on left-door is closer than 5.0 mm to the shelf-pin hole at x=37.0 y=608.0 on left-side
@@ -83,7 +87,8 @@ For revisions:
 - A save writes at most one record, which decodes as the new plan under the number after the last
   one replayed. It reports success only after the journal has said that the record is on the disk.
 - Replaying accepts a revision just when its number is the next, starting at 1.
-- A journal's files are checked before a save opens them, and before a read succeeds.
+- A save writes its number to the file last-saved before it reports it. No command succeeds on a
+  journal that has fewer revisions than that, and a save doesn't open one for writing.
 
 These proofs begin with a job that has been read, and end with its parts and holes as values. They
 don't rule out a panic. The limits on a length, a name and the hole depth are checked at run time,
@@ -102,10 +107,10 @@ as a job is read. A saved revision isn't checked against the rules again when it
 - That a diff names each field that changed, and has exactly the lines by which two printed
   revisions differ.
 
-Two kinds of damage look just like a crash during a save, so they aren't noticed, and the lost
-numbers are used again. One is both log files cut to their first few bytes. The other needs
-revisions.end to be lost too, as a power cut just after a save can do: then damage to the latest
-revision, a log that's cut short, or the loss of both log files goes unseen.
+Damage can go unseen, and a lost number be used again, only for revisions that last-saved doesn't
+count. That's one whose save failed or was killed, even if it has been printed since, and all of a
+job's if that file is lost or an older release saved them. The job's next save counts them all. A
+whole folder that's put back from an old backup looks sound, too.
 
 Each command replays the job's whole journal. That takes under a second for two revisions of 5,000
 cabinets, or for 200 revisions of 20.

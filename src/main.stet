@@ -54,8 +54,7 @@ fn journal_failure(name: Name, cause: JournalError) -> Failure {
   match cause {
     :no_such_job => failure(:bad_request, "there's no job named {name}")
     :unavailable(reason) => failure(:disk, "job {name}: {reason}")
-    :unconfirmed =>
-      failure(:disk, "job {name}: the disk didn't confirm its latest revision. Try again")
+    :unconfirmed(reason) => failure(:disk, "job {name}: {reason}. Try again")
   }
 }
 

@@ -364,7 +364,7 @@ const journal_files: List<Text> = ["revisions.0", "revisions.1", "revisions.end"
 type Fate = kept | removed | emptied
 
 fn journal_contents() -> List<List<u8>?> {
-  journal_files.map(file => scenarios.read_file_bytes("jobs/kitchen.job/{file}"))
+  (journal_files + ["last-saved"]).map(file => scenarios.read_file_bytes("jobs/kitchen.job/{file}"))
 }
 
 // The revisions are in the log's first file. Its second is a spare, and the note says where it
@@ -508,6 +508,36 @@ test "so it is when a save was interrupted and repeated, and then the power fail
     scenarios.power_loss()
     for file in journal_files[..2] { suffer(file, :cut(500), []) }
     expect_no_silent_loss()
+  })
+}
+
+test "a shop with no backup can go on without the revisions that it has lost" with scenarios {
+  with_kitchen(() => {
+    _ = run_command("save kitchen deeper")
+    suffer("revisions.0", :cut(500), [])
+    scenarios.remove_file("jobs/kitchen.job/revisions.end")
+    expect run_command("print kitchen") == failed_with(
+      3,
+      "job kitchen: revision 2 was saved, but its journal no longer has it. Restore a backup",
+    )
+
+    scenarios.remove_file("jobs/kitchen.job/last-saved")
+    expect run_command("print kitchen") == printed("JOB kitchen 1\n" + wall_patterns)
+    expect run_command("save kitchen deeper").stdout == "saved kitchen revision 2\n"
+  })
+}
+
+test "a damaged note of the last number is reported, and the next save replaces a lost one"
+    with scenarios {
+  with_kitchen(() => {
+    path = "jobs/kitchen.job/last-saved"
+    scenarios.write_file(path, each("", "x\n", "-1\n", "0\n", "2\n"))
+    expect_damaged()
+
+    scenarios.remove_file(path)
+    expect run_command("print kitchen") == printed("JOB kitchen 1\n" + wall_patterns)
+    expect run_command("save kitchen wall") == printed("kitchen is unchanged from revision 1\n")
+    expect scenarios.read_file(path) == "1\n"
   })
 }
 

@@ -10,12 +10,22 @@ import ./history { History, Number, Revision }
 
 const log_name = "revisions"
 
+// This file has the latest number that a save reported. The log can't always tell that it has lost
+// its end, since that's also what a crash during a save leaves.
+const last_saved_name = "last-saved"
+
 pub type JournalError =
   | no_such_job
   | unavailable(reason: Text)  // nothing was changed
-  | unconfirmed                // the disk didn't say that it has everything
+  | unconfirmed(reason: Text)  // the revision may have been added
 
 pub type Saved = added(Number) | unchanged(Number)
+
+fn Saved.number(self) -> Number {
+  match self {
+    :added(number) | :unchanged(number) => number
+  }
+}
 
 // Saves `plan` as the job's next revision, unless it's the same as the latest.
 pub fn save(data: Path, name: Name, plan: Plan) -> Saved fails JournalError {
@@ -24,15 +34,20 @@ pub fn save(data: Path, name: Name, plan: Plan) -> Saved fails JournalError {
   claim after wal.write(_) returned _ { confirm called }
   claim wal.write.calls.size <= 1
 
-  // Opening a log makes its missing files anew, which would hide the damage and reuse numbers.
-  claim before wal.open_existing(_, _, _) { is_started returned _ }
+  // A number is noted before it's reported, but never ahead of the log, or a crash would look like
+  // damage.
+  claim if succeeds { write_last_saved(number: result.number()) returned _ }
+  claim before write_last_saved(_, _) { confirm returned _ }
+
+  // Opening a log repairs it, which would hide the damage and reuse numbers.
+  claim before wal.open_existing(_, _, _) { replay_checked returned _ }
 
   folder: Path = "{data}/{name}.job"
   make_folders(data, folder) catch e { fail JournalError.unavailable(e.unquoted()) }
 
   // The log's own lock refuses a second run, where this one makes it wait.
   _lock = io.lock("{folder}/") catch e { fail JournalError.unavailable(e.unquoted()) }
-  _ = is_started(folder)
+  _ = replay_checked(folder, _ => {})
   var history = History.new()
   var log = wal.open_existing(folder, log_name, record => history.replay(record)) catch e {
     fail JournalError.unavailable(e.operator_message())
@@ -43,35 +58,74 @@ pub fn save(data: Path, name: Name, plan: Plan) -> Saved fails JournalError {
   // Unlike a BlockingLog, `run_writer` notes the log's length as it closes. So a copy that's cut
   // short is noticed, and doesn't hand out its lost numbers again.
   with wal.Wal = edit log {
-    tasks.cancel_when(() => append(history, plan), () => wal.run_writer(_ => false, _ => true))
+    saved =
+      tasks.cancel_when(() => append(history, plan), () => wal.run_writer(_ => false, _ => true))
+    write_last_saved(folder, saved.number())
+    saved
   }
 }
 
 // Passes each of the job's revisions to `visit`, oldest first. Use them only if this succeeds.
 pub fn read(data: Path, name: Name, visit: fn(Revision)) fails JournalError {
-  claim if succeeds { is_started returned true and io.sync_tree returned _ }
+  claim if succeeds { replay_checked returned _ and io.sync_tree returned _ }
 
   folder: Path = "{data}/{name}.job"
   _lock = io.lock("{folder}/", shared: true) catch e {
     fail if e.reason is :missing { JournalError.no_such_job } else { :unavailable(e.unquoted()) }
   }
 
-  if not is_started(folder) { fail JournalError.no_such_job }
-  var history = History.new()
-  wal.read(folder, log_name, record => {
-    if not history.replay(record) { return false }
-    visit(history.latest else panic("a revision was just replayed"))
-    true
-  }) catch e {
-    fail JournalError.unavailable(e.operator_message())
-  }
-
-  // A job's first save may have failed after it started the log.
-  if history.count() == 0 { fail JournalError.no_such_job }
+  // A job's first save may have failed after it made the folder.
+  if replay_checked(folder, visit) == 0 { fail JournalError.no_such_job }
 
   // A save that was killed may have left its revision unsynced. Once that has been printed, a
   // power cut mustn't free its number for another.
   io.sync_tree(folder) catch e { fail JournalError.unavailable(e.unquoted()) }
+}
+
+// Passes each revision to `visit`, and returns how many there are. It changes nothing, and fails if
+// the journal is damaged.
+fn replay_checked(folder: Path, visit: fn(Revision)) -> Int fails JournalError {
+  claim if succeeds { is_started returned _ }
+  claim if succeeds { last read_last_saved returned number and result >= number }
+
+  var history = History.new()
+  if is_started(folder) {
+    wal.read(folder, log_name, record => {
+      if not history.replay(record) { return false }
+      visit(history.latest else panic("a revision was just replayed"))
+      true
+    }) catch e {
+      fail JournalError.unavailable(e.operator_message())
+    }
+  }
+
+  saved = read_last_saved(folder)
+  if history.count() < saved {
+    fail JournalError.unavailable(
+      "revision {saved} was saved, but its journal no longer has it. Restore a backup"
+    )
+  }
+
+  history.count()
+}
+
+// Returns 0 if no number was noted, as after a first save that failed or one by an older release.
+fn read_last_saved(folder: Path) -> Int fails JournalError {
+  text = io.read("{folder}/{last_saved_name}") catch e {
+    if e.reason is :missing { return 0 }
+    fail JournalError.unavailable(e.unquoted())
+  }
+
+  if text.trim().to_int() is some(number) and number >= 1 { return number }
+  fail JournalError.unavailable("its file {last_saved_name} is damaged")
+}
+
+fn write_last_saved(folder: Path, number: Number) fails JournalError {
+  claim if succeeds { io.save(durable: true) returned _ }
+
+  io.save("{folder}/{last_saved_name}", "{number}\n") catch e {
+    fail JournalError.unconfirmed(e.unquoted())
+  }
 }
 
 // Returns whether anything was ever written to the job's log, and fails if it has lost a file or
@@ -129,5 +183,7 @@ fn append(history: History, plan: Plan) -> Saved fails JournalError {
 fn confirm() fails JournalError {
   claim if succeeds { wal.wait_synced returned true }
 
-  if not wal.wait_synced(wal.last_seq()) { fail JournalError.unconfirmed }
+  if not wal.wait_synced(wal.last_seq()) {
+    fail JournalError.unconfirmed("the disk didn't confirm its latest revision")
+  }
 }
