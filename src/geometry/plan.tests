@@ -32,6 +32,14 @@ test "a hinge in a pin row is refused, and each line names both holes" {
     """
 }
 
+test "a hinge in a pin row is named, though another hole is off its part's edge" {
+  whole_height = Cabinet { ..base, shelves: [ShelfRange { from: 0, to: 720 }] }
+  reasons = verdict(whole_height).lines()
+  expect reasons.size == 6
+  expect reasons[4]
+    == "the hinge cup at x=22.5 y=78.0 on left-door is closer than 5.0 mm to the shelf-pin hole at x=37.0 y=64.0 on left-side"
+}
+
 test "shelves can go above and below a middle hinge" {
   shelves: List<ShelfRange> = [ShelfRange { from: 128, to: 320 }, ShelfRange { from: 416, to: 576 }]
   expect verdict(Cabinet { ..base, hinges: 3, shelves }) == "accepted"
