@@ -21,6 +21,14 @@ pub spec fn is_grounded(settings: Settings, cabinet: Cabinet, refusal: Refusal) 
   }
 }
 
+// The refusal names each cup and screw of these parts that's too close, whatever else is wrong.
+pub spec fn hides_no_collision(parts: [Part], clearance: Mm, refusal: Refusal) -> Bool {
+  :too_close(collisions, _) = refusal else return promises.keeps_clearance(parts, clearance)
+  every part in parts {
+    every side in parts { promises.names_all(part, side, clearance, collisions) }
+  }
+}
+
 // There are no grounds for the first four refusals. The other two are ruled out by `is_sound`.
 pub spec fn has_room(settings: Settings, cabinet: Cabinet) -> Bool {
   do_ranges_fit(settings, cabinet)

@@ -60,6 +60,9 @@ fn plan_cabinet(settings: Settings, cabinet: Cabinet) -> List<Part> fails Refusa
   claim if succeeds { promises.is_sound(settings, cabinet, result) }
   claim if succeeds { grounds.has_room(settings, cabinet) }
   claim if fails refusal { grounds.is_grounded(settings, cabinet, refusal) }
+  claim if fails refusal and last layout.lay_out returned parts {
+    grounds.hides_no_collision(parts, settings.clearance, refusal)
+  }
 
   parts = layout.lay_out(settings, cabinet)
   check_edges(parts)
