@@ -33,8 +33,9 @@
   then moves to the nearest point halfway between two grid lines, or the lower one in a tie.
 - A cabinet is refused if a shelf range runs past its top or has no grid line in it, if its two pin
   rows would touch or cross, or if two of its cups would.
-- One refused cabinet refuses the whole job. The refusal lists every such cabinet, and each cup or
-  screw that's too close, with the nearest pin hole.
+- One refused cabinet refuses the whole job. The refusal lists every such cabinet, with one kind of
+  fault each. A fault in the line above comes first, since there's then no pattern. Next come all of
+  the cups and screws that are too close, each with the nearest pin hole, and last a broken edge.
 - Saving a job that's the same as its latest revision adds no revision, so a save is safe to repeat.
   The order of the cabinets in the file doesn't count as a change. A newer planner's holes do.
 - A revision keeps the patterns that were planned for it, and prints those even if the planner changes.

@@ -80,8 +80,9 @@ For every job that the planner accepts, whatever its settings:
 For every job that it refuses:
 - It names a cabinet, and each fault that it names is one that the cabinet really has. So a sound
   job is never refused.
-- The check of the clearance finds every cup and screw that's too close, each with its nearest pin
-  hole. The job calls for both holes of each pair that's named, and they do collide.
+- If that cabinet has room for its shelves and hinges, the refusal names every cup and screw that's
+  too close, each with its nearest pin hole. The job calls for both holes of each pair that's
+  named, and they do collide.
 
 For revisions:
 - A save writes at most one record, which decodes as the new plan under the number after the last

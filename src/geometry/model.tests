@@ -5,7 +5,7 @@ import ./job { Cabinet, Hinged, Length, Mm, Settings, ShelfRange }
 import ./part { Hole, HoleKind, Part, PartKind }
 
 // In the order that they're looked for.
-pub type Fault = bad_range | rows_meet | hinges_crowded | off_edge | too_close
+pub type Fault = bad_range | rows_meet | hinges_crowded | too_close | off_edge
 
 pub fn plan(settings: Settings, cabinet: Cabinet) -> List<Part> fails Fault {
   rows = [settings.setback.units, cabinet.depth.units - settings.setback.units]
@@ -41,8 +41,8 @@ pub fn plan(settings: Settings, cabinet: Cabinet) -> List<Part> fails Fault {
     sides.push(Part { kind: side, height: cabinet.height, width: cabinet.depth, bottom: 0, holes })
   }
 
-  if (sides + doors).any(has_broken_edge) { fail Fault.off_edge }
   if has_collision(settings, pins, hinges) { fail Fault.too_close }
+  if (sides + doors).any(has_broken_edge) { fail Fault.off_edge }
   sides + doors
 }
 

@@ -65,9 +65,9 @@ fn plan_cabinet(settings: Settings, cabinet: Cabinet) -> List<Part> fails Refusa
   }
 
   parts = layout.lay_out(settings, cabinet)
-  check_edges(parts)
   collisions = clearance.collisions(parts, settings.clearance)
   if not collisions.is_empty() { fail Refusal.too_close(collisions, settings.clearance) }
+  check_edges(parts)
   proof spacing.holes_are_apart(settings, cabinet, parts)
   parts
 }
