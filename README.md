@@ -86,10 +86,11 @@ For every job that it refuses:
 
 For revisions:
 - A save writes at most one record, which decodes as the new plan under the number after the last
-  one replayed. It reports success only after the journal has said that the record is on the disk.
+  one replayed. It reports that number only after the journal has said that the record is on the
+  disk, and says "unchanged" only if the latest revision has the same plan.
 - Replaying accepts a revision just when its number is the next, starting at 1.
-- A save writes its number to the file last-saved before it reports it. No command succeeds on a
-  journal that has fewer revisions than that, and a save doesn't open one for writing.
+- A save writes its number to the file last-saved before it reports it. A journal that has fewer
+  revisions than that is neither printed nor opened for writing. Reading the file is only tested.
 
 These proofs begin with a job that has been read, and end with its parts and holes as values. They
 don't rule out a panic. The limits on a length, a name and the hole depth are checked at run time,

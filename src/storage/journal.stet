@@ -33,6 +33,7 @@ pub fn save(data: Path, name: Name, plan: Plan) -> Saved fails JournalError {
   claim if succeeds { confirm returned _ }
   claim after wal.write(_) returned _ { confirm called }
   claim wal.write.calls.size <= 1
+  claim if succeeds { append(_, plan) returned result }
 
   // A number is noted before it's reported, but never ahead of the log, or a crash would look like
   // damage.
@@ -167,6 +168,15 @@ fn make_folders(data: Path, folder: Path) {
 fn append(history: History, plan: Plan) -> Saved fails JournalError {
   claim before wal.write(written) {
     last History.record_for(history, plan, _) returned some(made) and written == made[..]
+  }
+
+  // The number that's reported is that of a revision which has this plan.
+  claim if succeeds {
+    match result {
+      :added(number) => number == history.count() + 1 and wal.write returned _
+      :unchanged(number) =>
+        history.latest is some(latest) and latest.number == number and latest.plan == plan
+    }
   }
 
   record = history.record_for(plan, Clock.now()) else {
