@@ -14,6 +14,18 @@
    and bottom panels. It sets the door's height and where the cups are on it. It doesn't move a cup
    toward or away from the door's edge, which depends on the make of hinge and is a setting.
 5. **What does the boring machine read?** The spec gives no format, so README.md defines one.
+6. **May a hole lie where the top or bottom panel meets the side?** It's accepted, as long as it's
+   inside the side's edges. So with a system line of 9, shelves from 0 get a pin hole that the
+   bottom panel covers, and a small hinge offset can put a plate screw there. It could be refused.
+7. **Is there a limit to the overlay?** None but that of any length. So 160 typed for 16 gives a
+   720 mm cabinet a 1,004 mm door, with no warning. One above the thickness could be refused, but
+   that would also refuse a door that's meant to hang below its cabinet.
+8. **Should printing a revision protect it as saving does?** A save that's killed can leave a whole
+   revision, which then prints. If the log is damaged there before the next save, the revision goes
+   unnoticed and its number is used again. Closing that gap means that `print` has to write, so it
+   would fail on a full or read-only disk.
+9. **Do several accounts share the jobs?** The log's files can be read only by the account that made
+   them, so another would be denied until their permissions are changed.
 
 ## Rules that must always hold
 1. Every shelf-pin hole is on the 32 mm grid from the system line, in whole tenths of a millimetre.
