@@ -74,6 +74,11 @@ fn plan_cabinet(settings: Settings, cabinet: Cabinet) -> List<Part> fails Refusa
 
 fn check_edges(parts: [Part]) fails Refusal {
   claim succeeds == promises.no_edge_is_broken(parts)
+  claim if fails refusal {
+    refusal is :off_edge(kind, hole) and any part in parts {
+      part.kind == kind and part.holes.has(hole) and not promises.is_inside(part, hole)
+    }
+  }
 
   for part in parts {
     for hole in part.holes {
