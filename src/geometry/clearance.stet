@@ -72,7 +72,7 @@ fn is_too_close(part: Part, hole: Hole, side: Part, pin: Hole, clearance: Length
   4 * squared_distance(part, hole, side, pin) < twice_needed * twice_needed
 }
 
-// Between centres, in tenths. For a cup, only the height counts (NOTES.md, question 1).
+// Between centres, in tenths. For a cup, only the height counts, as NOTES.md explains.
 fn squared_distance(part: Part, hole: Hole, side: Part, pin: Hole) -> Int {
   up = ((part.bottom + hole.y) - (side.bottom + pin.y)).units
   across = if hole.kind is :cup { 0 } else { (hole.x - pin.x).units }
