@@ -511,6 +511,29 @@ test "so it is when a save was interrupted and repeated, and then the power fail
   })
 }
 
+const advice = "Restore the job's folder from a backup, or remove revisions.end and last-saved from jobs/kitchen.job and have the lost numbers used again"
+
+test "both refusals of a shortened journal give README.md's advice, and no other" with scenarios {
+  with_kitchen(() => {
+    _ = run_command("save kitchen deeper")
+    expect run_command("save kitchen wall") == printed("saved kitchen revision 3\n")
+    suffer("revisions.0", :cut(900), [])
+    expect run_command("history kitchen")
+      == failed_with(3, "job kitchen: its journal has lost its end. {advice}")
+    expect_damaged()
+
+    scenarios.remove_file("jobs/kitchen.job/revisions.end")
+    expect run_command("history kitchen") == failed_with(
+      3,
+      "job kitchen: revision 3 was saved, but its journal no longer has it. {advice}",
+    )
+    expect_damaged()
+
+    scenarios.remove_file("jobs/kitchen.job/last-saved")
+    expect run_command("history kitchen").stdout.lines().size == 2
+  })
+}
+
 test "a shop with no backup can go on without the revisions that it has lost" with scenarios {
   with_kitchen(() => {
     _ = run_command("save kitchen deeper")
