@@ -401,6 +401,7 @@ fn expect_damaged() {
   for command in ["save kitchen wall", "show kitchen 1", "history kitchen", "diff kitchen 1 1"] {
     outcome = run_command(command)
     expect outcome.exit_code == 3 and outcome.stdout == ""
+    expect not outcome.stderr.contains("stet")  // A shop doesn't have the toolchain.
     expect outcome.stderr.starts_with(report.stderr.trim_end())
   }
 
@@ -547,6 +548,35 @@ test "a shop with no backup can go on without the revisions that it has lost" wi
     scenarios.remove_file("jobs/kitchen.job/last-saved")
     expect run_command("print kitchen") == printed("JOB kitchen 1\n" + wall_patterns)
     expect run_command("save kitchen deeper").stdout == "saved kitchen revision 2\n"
+  })
+}
+
+// If the journal's refusal says to remove any files, removes just those, and goes on with the job.
+fn expect_advice_to_work() {
+  (_, some(named)) = run_command("history kitchen").stderr.cut_text("remove") else return
+  for file in journal_files + ["last-saved"] {
+    path: Text = "jobs/kitchen.job/{file}"
+    if named.contains(file) and scenarios.read_file_bytes(path) is not none {
+      scenarios.remove_file(path)
+    }
+  }
+
+  expect run_command("save kitchen deeper").stdout.starts_with("saved kitchen revision ")
+  expect run_command("print kitchen").stdout.ends_with(run_command("preview deeper").stdout)
+}
+
+test "whatever befalls the log's three files, a shop that does as it's told can go on" (
+  cut_at: Offset,
+  mishaps: [Mishap; 3],
+) with scenarios {
+  with_kitchen(() => {
+    earlier = journal_files.map(file => journal_file(file))
+    expect run_command("save kitchen deeper") == printed("saved kitchen revision 2\n")
+
+    // It's a shortened log that a shop can most often go on from.
+    suffer("revisions.0", :cut(cut_at), [])
+    for at, file in journal_files { suffer(file, mishaps[at], earlier[at]) }
+    expect_advice_to_work()
   })
 }
 
