@@ -56,5 +56,5 @@ None.
 - Commands on one job wait for a save that's under way.
 - A damaged journal is reported by every command, and nothing is printed from it, added to it or
   repaired. That includes one that has lost revisions.0 or revisions.1, or any revision that a save
-  reported.
+  reported. One that has only lost its end is refused with README.md's advice, and no other.
 - A save that fails with "Try again" may have added its revision. Repeating it gives the number.

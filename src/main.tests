@@ -542,7 +542,7 @@ test "a shop with no backup can go on without the revisions that it has lost" wi
     scenarios.remove_file("jobs/kitchen.job/revisions.end")
     expect run_command("print kitchen") == failed_with(
       3,
-      "job kitchen: revision 2 was saved, but its journal no longer has it. Restore a backup",
+      "job kitchen: revision 2 was saved, but its journal no longer has it. {advice}",
     )
 
     scenarios.remove_file("jobs/kitchen.job/last-saved")

@@ -1,6 +1,7 @@
 // Keeps each job's revisions in a write-ahead log of its own, in the folder NAME.job.
 pub module
 
+import error
 import io
 import tasks
 import geometry/job { Name }
@@ -51,7 +52,7 @@ pub fn save(data: Path, name: Name, plan: Plan) -> Saved fails JournalError {
   _ = replay_checked(folder, _ => {})
   var history = History.new()
   var log = wal.open_existing(folder, log_name, record => history.replay(record)) catch e {
-    fail JournalError.unavailable(e.operator_message())
+    fail log_failure(folder, e)
   }
 
   log.disable_checkpoints()  // The log is the history, so no record is ever dropped.
@@ -96,18 +97,35 @@ fn replay_checked(folder: Path, visit: fn(Revision)) -> Int fails JournalError {
       visit(history.latest else panic("a revision was just replayed"))
       true
     }) catch e {
-      fail JournalError.unavailable(e.operator_message())
+      fail log_failure(folder, e)
     }
   }
 
   saved = read_last_saved(folder)
   if history.count() < saved {
-    fail JournalError.unavailable(
-      "revision {saved} was saved, but its journal no longer has it. Restore a backup"
-    )
+    fail shortened(folder, "revision {saved} was saved, but its journal no longer has it")
   }
 
   history.count()
+}
+
+// The log's own advice for a lost end leaves out last-saved. Only its wording tells that from other
+// damage, which removing files doesn't mend.
+fn log_failure(folder: Path, failure: error.Error) -> JournalError {
+  message = failure.operator_message()
+  if failure.cause is :damaged and message.contains(" is cut short.") {
+    return shortened(folder, "its journal has lost its end")
+  }
+
+  :unavailable(message)
+}
+
+// Adds README.md's advice for a journal that has lost its end.
+fn shortened(folder: Path, finding: Str) -> JournalError {
+  :unavailable(
+    "{finding}. Restore the job's folder from a backup, or remove {log_name}.end and "
+      + "{last_saved_name} from {folder.display()} and have the lost numbers used again"
+  )
 }
 
 // Returns 0 if no number was noted, as after a first save that failed or one by an older release.
