@@ -594,6 +594,36 @@ test "a damaged note of the last number is reported, and the next save replaces 
   })
 }
 
+type Remains = whole | shortened | gone
+type Unreadable = folder | denied
+
+test "a note of the last number that can't be read is reported, whatever is left of the log"
+    with scenarios {
+  with_kitchen(() => {
+    _ = run_command("save kitchen deeper")
+    path = "jobs/kitchen.job/last-saved"
+
+    // Without revisions.end, the log takes each of these for sound.
+    scenarios.remove_file("jobs/kitchen.job/revisions.end")
+    match each(Remains.all) {
+      :whole => {}
+      :shortened => suffer("revisions.0", :cut(500), [])
+      :gone => for file in journal_files[..2] { suffer(file, :removed, []) }
+    }
+
+    match each(Unreadable.all) {
+      :folder => {
+        scenarios.remove_file(path)
+        scenarios.write_file("{path}/stray", "2\n")
+      }
+      :denied => scenarios.main_host().edit_disk(disk => disk.denied.push(path))
+    }
+
+    expect run_command("print kitchen").stderr.starts_with("boring: job kitchen: {path}: ")
+    expect_damaged()
+  })
+}
+
 // After a crash, the next save copies the log into its other file.
 test "a journal that has been through a crash still notices a lost file" with scenarios {
   set_time_limit(120s)

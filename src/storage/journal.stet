@@ -130,6 +130,12 @@ fn shortened(folder: Path, finding: Str) -> JournalError {
 
 // Returns 0 if no number was noted, as after a first save that failed or one by an older release.
 fn read_last_saved(folder: Path) -> Int fails JournalError {
+  // A file that can't be read may have any number, so only a missing one counts as none.
+  claim if succeeds {
+    (last io.read returned contents and contents.trim().to_int() == result)
+      or io.read failed io.Error { reason: :missing, .. }
+  }
+
   text = io.read("{folder}/{last_saved_name}") catch e {
     if e.reason is :missing { return 0 }
     fail JournalError.unavailable(e.unquoted())
