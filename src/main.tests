@@ -226,6 +226,75 @@ test "a revision prints as it was planned, though the planner has changed since"
   })
 }
 
+// A release that checked neither the panels nor the overlay saved this job. Revision 1 has a screw
+// under the top panel, and revision 2 a door that's taller than its cabinet.
+const unchecked_journal = embed "samples/utility.job/"
+
+test "a revision prints, shows and compares as it did, whatever the rules now refuse"
+    with scenarios {
+  with_tool(() => {
+    for (file, contents) in unchecked_journal {
+      scenarios.write_file("jobs/utility.job/{file}", contents)
+    }
+
+    expect run_command("print utility 1").stdout == """
+      JOB utility 1
+      PART base left-side 720.0 560.0
+      HOLE plate 37.0 32.0 5.0 13.0
+      HOLE plate 37.0 64.0 5.0 13.0
+      HOLE plate 37.0 672.0 5.0 13.0
+      HOLE plate 37.0 704.0 5.0 13.0
+      END 4
+      PART base right-side 720.0 560.0
+      END 0
+      PART base left-door 716.0 -
+      HOLE cup 22.5 46.0 35.0 13.0
+      HOLE cup 22.5 686.0 35.0 13.0
+      END 2
+
+      """
+    expect run_command("print utility 2").stdout == """
+      JOB utility 2
+      PART base left-side 720.0 560.0
+      HOLE plate 37.0 64.0 5.0 13.0
+      HOLE plate 37.0 96.0 5.0 13.0
+      HOLE plate 37.0 608.0 5.0 13.0
+      HOLE plate 37.0 640.0 5.0 13.0
+      END 4
+      PART base right-side 720.0 560.0
+      END 0
+      PART base left-door 1004.0 -
+      HOLE cup 22.5 222.0 35.0 13.0
+      HOLE cup 22.5 766.0 35.0 13.0
+      END 2
+
+      """
+    expect run_command("diff utility 1 2").stdout == """
+      settings: hinge_offset 40.0 -> 80.0
+      cabinet base: overlay 16.0 -> 160.0
+        PART base left-side 720.0 560.0
+      - HOLE plate 37.0 32.0 5.0 13.0
+      - HOLE plate 37.0 672.0 5.0 13.0
+      - HOLE plate 37.0 704.0 5.0 13.0
+      + HOLE plate 37.0 96.0 5.0 13.0
+      + HOLE plate 37.0 608.0 5.0 13.0
+      + HOLE plate 37.0 640.0 5.0 13.0
+      - PART base left-door 716.0 -
+      + PART base left-door 1004.0 -
+      - HOLE cup 22.5 46.0 35.0 13.0
+      - HOLE cup 22.5 686.0 35.0 13.0
+      + HOLE cup 22.5 222.0 35.0 13.0
+      + HOLE cup 22.5 766.0 35.0 13.0
+
+      """
+    expect run_command("show utility 1").stdout.contains(`"hinge_offset": 40.0`)
+    expect run_command("show utility 2").stdout.contains(`"overlay": 160.0`)
+
+    // The job can go on from them.
+    expect run_command("save utility wall") == printed("saved utility revision 3\n")
+  })
+}
+
 test "history lists each revision, with when it was saved" with scenarios {
   with_kitchen(() => {
     scenarios.move_clock(24h)

@@ -1,0 +1,3 @@
+
+440691972 541 3 1 15
+
