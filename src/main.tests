@@ -399,6 +399,15 @@ test "a full disk refuses a save, which uses no number" with scenarios {
   })
 }
 
+test "printing writes nothing, even for a revision that last-saved doesn't count" with scenarios {
+  with_kitchen(() => {
+    scenarios.remove_file("jobs/kitchen.job/last-saved")
+    before = journal_contents()
+    expect run_command("print kitchen") == printed("JOB kitchen 1\n" + wall_patterns)
+    expect journal_contents() == before
+  })
+}
+
 type Damage = flipped_bit | cut_short
 
 test "damage to the latest revision is reported, and its number isn't used again" with scenarios {

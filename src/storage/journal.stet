@@ -71,6 +71,9 @@ pub fn save(data: Path, name: Name, plan: Plan) -> Saved fails JournalError {
 pub fn read(data: Path, name: Name, visit: fn(Revision)) fails JournalError {
   claim if succeeds { replay_checked returned _ and io.sync_tree returned _ }
 
+  // It never writes, so a job still prints when its disk is full.
+  claim never uses files except [files.read, io.lock, io.sync_tree]
+
   folder: Path = "{data}/{name}.job"
   _lock = io.lock("{folder}/", shared: true) catch e {
     fail if e.reason is :missing { JournalError.no_such_job } else { :unavailable(e.unquoted()) }
