@@ -138,6 +138,48 @@ test "a refusal has a line for each cabinet that's at fault" with scenarios {
   })
 }
 
+// Previews a job of one cabinet, "base", whose depth is 560.
+fn preview_base(settings: Str, cabinet: Str) -> CommandResult {
+  scenarios.write_file(
+    "base",
+    `{"settings": {` + settings + `}, "cabinets": {"base": {"depth": 560, ` + cabinet + "}}}",
+  )
+  run_command("preview base")
+}
+
+fn refused_for(reason: Str) -> CommandResult { failed_with(1, "cabinet base is refused: {reason}") }
+
+test "a hole under a panel is refused, and one that's just clear of it is printed" with scenarios {
+  with_tool(() => {
+    expect preview_base(
+      `"hinge_offset": 40`,
+      `"height": 720, "overlay": 16, "hinges": 2, "shelves": []`,
+    ) == refused_for("the plate screw at x=37.0 y=704.0 on left-side would run into the top panel")
+    expect preview_base(
+      `"system_line": 20.5`,
+      `"height": 720, "overlay": 16, "hinges": 0, "shelves": [{"from": 0, "to": 60}]`,
+    )
+      == refused_for(
+        "the shelf-pin hole at x=37.0 y=20.5 on left-side would run into the bottom panel"
+      )
+
+    shelves = `[{"from": 0, "to": 30}, {"from": 300, "to": 329.2}]`
+    just_clear = """
+      PART base left-side 329.2 560.0
+      HOLE pin 37.0 20.6 5.0 13.0
+      HOLE pin 37.0 308.6 5.0 13.0
+      HOLE pin 523.0 20.6 5.0 13.0
+      HOLE pin 523.0 308.6 5.0 13.0
+      END 4
+
+      """
+    expect preview_base(
+      `"system_line": 20.6`,
+      `"height": 329.2, "overlay": 160, "hinges": 0, "shelves": ` + shelves,
+    ) == printed(just_clear + just_clear.replace("left", "right"))
+  })
+}
+
 test "a refused job prints no pattern" with scenarios {
   with_tool(() => {
     expect run_command("preview colliding") == CommandResult { exit_code: 1, stderr: collision }

@@ -3,7 +3,7 @@
 import ./clearance { Collision }
 import ./grid { is_on_grid }
 import ./job { Cabinet, Mm, Settings, ShelfRange }
-import ./part { Hole, Part, PartKind }
+import ./part { Hole, Panel, Part, PartKind }
 import ./promises
 import ./refusal { Refusal }
 
@@ -18,6 +18,9 @@ pub spec fn is_grounded(settings: Settings, cabinet: Cabinet, refusal: Refusal) 
     :too_close(collisions, clearance) => clearance == settings.clearance
       and collisions.size > 0
       and every found in collisions { is_real(settings, cabinet, found) }
+    :under_panel(kind, hole, panel) => promises.is_side(kind)
+      and is_wanted(settings, cabinet, kind, hole)
+      and is_lowest_reached(cabinet.height, settings.thickness, hole, panel)
   }
 }
 
@@ -29,7 +32,7 @@ pub spec fn hides_no_collision(parts: [Part], clearance: Mm, refusal: Refusal) -
   }
 }
 
-// There are no grounds for the first four refusals. The other two are ruled out by `is_sound`.
+// There are no grounds for the first four refusals. The others are ruled out by `is_sound`.
 pub spec fn has_room(settings: Settings, cabinet: Cabinet) -> Bool {
   do_ranges_fit(settings, cabinet)
     and not do_rows_meet(settings, cabinet)
@@ -62,6 +65,16 @@ pub spec fn do_cups_meet(settings: Settings, cabinet: Cabinet) -> Bool {
 spec fn breaks_edge(settings: Settings, cabinet: Cabinet, kind: PartKind, hole: Hole) -> Bool {
   is_wanted(settings, cabinet, kind, hole) and every part: Part {
     if is_blank(settings, cabinet, kind, part) { not promises.is_inside(part, hole) }
+  }
+}
+
+// The edge of a hole in a side of this height reaches the panel, and no panel below it.
+pub spec fn is_lowest_reached(height: Mm, thickness: Mm, hole: Hole, panel: Panel) -> Bool {
+  reaches_bottom = 2 * hole.y.units - hole.diameter.units <= 2 * thickness.units
+  reaches_top = 2 * hole.y.units + hole.diameter.units >= 2 * (height.units - thickness.units)
+  match panel {
+    :bottom => reaches_bottom
+    :top => reaches_top and not reaches_bottom
   }
 }
 

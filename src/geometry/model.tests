@@ -2,10 +2,16 @@
 // works in tenths of a millimetre, searches where the planner calculates, and calls none of its
 // code.
 import ./job { Cabinet, Hinged, Length, Mm, Settings, ShelfRange }
-import ./part { Hole, HoleKind, Part, PartKind }
+import ./part { Hole, HoleKind, Panel, Part, PartKind }
 
 // In the order that they're looked for.
-pub type Fault = bad_range | rows_meet | hinges_crowded | too_close | off_edge
+pub type Fault =
+  | bad_range
+  | rows_meet
+  | hinges_crowded
+  | too_close
+  | off_edge
+  | under_panel(PartKind, Hole, Panel)
 
 pub fn plan(settings: Settings, cabinet: Cabinet) -> List<Part> fails Fault {
   rows = [settings.setback.units, cabinet.depth.units - settings.setback.units]
@@ -43,6 +49,7 @@ pub fn plan(settings: Settings, cabinet: Cabinet) -> List<Part> fails Fault {
 
   if has_collision(settings, pins, hinges) { fail Fault.too_close }
   if (sides + doors).any(has_broken_edge) { fail Fault.off_edge }
+  for side in sides { check_panels(settings, side) }
   sides + doors
 }
 
@@ -92,6 +99,20 @@ fn has_broken_edge(part: Part) -> Bool {
     if part.width is some(width) { margins.push(width - bored.x) }
     margins.any(margin => margin.units <= bored.diameter.units / 2)
   })
+}
+
+fn check_panels(settings: Settings, side: Part) fails Fault {
+  covered: List<(Panel, Mm, Mm)> = [
+    (:bottom, 0, settings.thickness),
+    (:top, side.height - settings.thickness, side.height),
+  ]
+  for bored in side.holes {
+    for (panel, from, to) in covered {
+      if bored.y - 2.5 <= to and from <= bored.y + 2.5 {
+        fail Fault.under_panel(side.kind, bored, panel)
+      }
+    }
+  }
 }
 
 fn has_collision(settings: Settings, pins: [Hole], hinges: [Int]) -> Bool {

@@ -41,6 +41,16 @@ fn fits_between(centre: Mm, diameter: Mm, far_edge: Mm?) -> Bool {
   centre * 2 > diameter
 }
 
+// The panels that join a cabinet's sides.
+pub type Panel = bottom | top
+
+// Returns the panel that the edge of a hole in this side reaches, or the bottom one if it's both.
+pub fn Part.panel_reached(self, hole: Hole, thickness: Mm) -> Panel? {
+  if (hole.y - thickness) * 2 <= hole.diameter { return :bottom }
+  if (@height - thickness - hole.y) * 2 <= hole.diameter { return :top }
+  none
+}
+
 pub fn Hole.description(self, part: PartKind) -> Text {
   "the {@kind.noun} at x={@x} y={@y} on {part.label}"
 }

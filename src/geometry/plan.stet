@@ -4,7 +4,7 @@ pub module
 import bytes { Bytes }
 import ./clearance
 import ./grounds
-import ./job { Cabinet, Job, Name, Settings }
+import ./job { Cabinet, Job, Length, Name, Settings }
 import ./layout
 import ./part { Part }
 import ./promises
@@ -68,6 +68,7 @@ fn plan_cabinet(settings: Settings, cabinet: Cabinet) -> List<Part> fails Refusa
   collisions = clearance.collisions(parts, settings.clearance)
   if not collisions.is_empty() { fail Refusal.too_close(collisions, settings.clearance) }
   check_edges(parts)
+  check_panels(parts, settings.thickness)
   proof spacing.holes_are_apart(settings, cabinet, parts)
   parts
 }
@@ -83,6 +84,27 @@ fn check_edges(parts: [Part]) fails Refusal {
   for part in parts {
     for hole in part.holes {
       if not part.holds(hole) { fail Refusal.off_edge(part.kind, hole) }
+    }
+  }
+}
+
+fn check_panels(parts: [Part], thickness: Length) fails Refusal {
+  claim succeeds == promises.no_hole_is_under_a_panel(parts, thickness)
+  claim if fails refusal {
+    refusal is :under_panel(kind, hole, panel) and any part in parts {
+      part.kind == kind
+        and promises.is_side(kind)
+        and part.holes.has(hole)
+        and grounds.is_lowest_reached(part.height, thickness, hole, panel)
+    }
+  }
+
+  for part in parts {
+    if part.kind is :left_door | :right_door { continue }
+    for hole in part.holes {
+      if part.panel_reached(hole, thickness) is some(panel) {
+        fail Refusal.under_panel(part.kind, hole, panel)
+      }
     }
   }
 }

@@ -82,6 +82,56 @@ test "a cup is measured by its height on the hung door, wherever the row is" {
   expect verdict(cabinet, Settings { setback: 100, clearance: 28.1 }).starts_with("the hinge cup")
 }
 
+// On the usual grid, its only pin holes are at 32 and 288.
+const open = Cabinet {
+  ..base,
+  height: 320,
+  shelves: [ShelfRange { from: 20, to: 40 }, ShelfRange { from: 280, to: 300 }],
+  hinges: 0,
+}
+
+test "a hole that touches a panel is refused, and one that's a tenth clear of it isn't" {
+  expect verdict(Cabinet { ..open, height: 400 }, Settings { thickness: 29.5 })
+    == "the shelf-pin hole at x=37.0 y=32.0 on left-side would run into the bottom panel"
+  expect verdict(Cabinet { ..open, height: 400 }, Settings { thickness: 29.4 }) == "accepted"
+  expect verdict(Cabinet { ..open, height: 308.5 })
+    == "the shelf-pin hole at x=37.0 y=288.0 on left-side would run into the top panel"
+  expect verdict(Cabinet { ..open, height: 308.6 }) == "accepted"
+}
+
+test "of the holes under a panel, the first to be printed is named" {
+  // The screws are at 32, 64, 672 and 704, so both panels have one under them.
+  thick = Settings { thickness: 30, hinge_offset: 40 }
+  expect verdict(Cabinet { ..base, hinged: :right }, thick)
+    == "the plate screw at x=37.0 y=32.0 on right-side would run into the bottom panel"
+  expect verdict(Cabinet { ..base, hinged: :both }, thick)
+    == "the plate screw at x=37.0 y=32.0 on left-side would run into the bottom panel"
+
+  // A side's pin holes are printed before its screws, even those that are lower.
+  expect verdict(
+    Cabinet { ..base, shelves: [ShelfRange { from: 520, to: 560 }], overlay: 180 },
+    Settings { thickness: 180 },
+  ) == "the shelf-pin hole at x=37.0 y=544.0 on left-side would run into the top panel"
+}
+
+test "a hole that reaches both panels is said to run into the bottom one" {
+  expect verdict(open, Settings { thickness: each(300, 320, 1000) })
+    == "the shelf-pin hole at x=37.0 y=32.0 on left-side would run into the bottom panel"
+}
+
+test "a door has no panels, so a cup may come within the thickness of its end" {
+  // With no overlay, each cup's edge is 12.5 from an end of the door.
+  expect verdict(Cabinet { ..base, height: 704, overlay: 0 }, Settings { hinge_offset: 48 })
+    == "accepted"
+}
+
+test "a hole under a panel doesn't hide a hinge in a pin row, or a broken edge" {
+  expect verdict(Cabinet { ..base, hinges: 3 }, Settings { hinge_offset: 40 })
+    == verdict(Cabinet { ..base, hinges: 3 })
+  expect verdict(base, Settings { hinge_offset: 40, cup_inset: 17.5 })
+    == "the hinge cup at x=17.5 y=46.0 on left-door would break the part's edge"
+}
+
 test "a job is refused whole, with each cabinet that's at fault" {
   cabinets = Map.of_pairs<Name, Cabinet>([
     ("shallow", Cabinet { ..base, depth: 60 }),
@@ -107,6 +157,7 @@ fn fault_of(refusal: Refusal) -> Fault {
     :hinges_crowded => :hinges_crowded
     :off_edge(_, _) => :off_edge
     :too_close(_, _) => :too_close
+    :under_panel(side, hole, panel) => :under_panel(side, hole, panel)
   }
 }
 
@@ -141,5 +192,17 @@ test "so is each height of a short cabinet, with each number of hinges that migh
         Cabinet { ..base, height: model.length(tenths), shelves: [], hinges },
       )
     }
+  }
+}
+
+test "so is each place of the grid, with pins or screws near the panels" {
+  for tenths in 0..320 {
+    settings = Settings { system_line: model.length(tenths), hinge_offset: 40 }
+    expect_as_model(settings, Cabinet { ..base, hinged: :right })
+    expect_as_model(settings, Cabinet {
+      ..base,
+      shelves: [ShelfRange { from: 10, to: 710 }],
+      hinges: 0,
+    })
   }
 }

@@ -16,11 +16,12 @@ pub spec fn is_sound(settings: Settings, cabinet: Cabinet, parts: [Part]) -> Boo
     and no_hole_is_stray(settings, cabinet, parts)
     and keeps_clearance(parts, settings.clearance)
     and no_edge_is_broken(parts)
+    and no_hole_is_under_a_panel(parts, settings.thickness)
     and none_goes_through(settings, parts)
     and no_holes_merge(parts)
 }
 
-spec fn is_side(kind: PartKind) -> Bool { kind is :left_side | :right_side }
+pub spec fn is_side(kind: PartKind) -> Bool { kind is :left_side | :right_side }
 
 spec fn is_on_left(kind: PartKind) -> Bool { kind is :left_side | :left_door }
 
@@ -265,6 +266,19 @@ pub spec fn overlap(one: Hole, other: Hole) -> Bool {
 pub spec fn no_edge_is_broken(parts: [Part]) -> Bool {
   every part in parts {
     every hole in part.holes { is_inside(part, hole) }
+  }
+}
+
+// Each hole in a side lies clear between the bottom panel and the top one.
+pub spec fn no_hole_is_under_a_panel(parts: [Part], thickness: Mm) -> Bool {
+  every part in parts {
+    if is_side(part.kind) {
+      every hole in part.holes {
+        2 * thickness.units + hole.diameter.units
+          < 2 * hole.y.units
+          < 2 * (part.height.units - thickness.units) - hole.diameter.units
+      }
+    }
   }
 }
 

@@ -3,7 +3,7 @@ pub module
 
 import ./clearance { Collision }
 import ./job { Mm, ShelfRange }
-import ./part { Hole, PartKind }
+import ./part { Hole, Panel, PartKind }
 
 pub type Refusal =
   | range_above_top(ShelfRange)
@@ -12,6 +12,7 @@ pub type Refusal =
   | hinges_crowded
   | off_edge(PartKind, Hole)
   | too_close(List<Collision>, clearance: Mm)
+  | under_panel(PartKind, Hole, Panel)
 
 // Returns a line for each fault.
 pub fn Refusal.reasons(self) -> List<Text> {
@@ -22,6 +23,9 @@ pub fn Refusal.reasons(self) -> List<Text> {
     :hinges_crowded => ["it's too short for that many hinges at this hinge offset"]
     :off_edge(part, hole) => ["{hole.description(part)} would break the part's edge"]
     :too_close(collisions, clearance) => collisions.map(found => describe(found, clearance))
+    :under_panel(side, hole, panel) => [
+      "{hole.description(side)} would run into the {panel.name} panel",
+    ]
   }
 }
 
