@@ -180,6 +180,37 @@ test "a hole under a panel is refused, and one that's just clear of it is printe
   })
 }
 
+test "an overlay above the thickness is refused, unless a collision is named first" with scenarios {
+  with_tool(() => {
+    cabinet = `"height": 720, "overlay": 18, "hinges": 2, "shelves": []`
+    expect preview_base("", cabinet) == printed("""
+      PART base left-side 720.0 560.0
+      HOLE plate 37.0 64.0 5.0 13.0
+      HOLE plate 37.0 96.0 5.0 13.0
+      HOLE plate 37.0 608.0 5.0 13.0
+      HOLE plate 37.0 640.0 5.0 13.0
+      END 4
+      PART base right-side 720.0 560.0
+      END 0
+      PART base left-door 720.0 -
+      HOLE cup 22.5 80.0 35.0 13.0
+      HOLE cup 22.5 624.0 35.0 13.0
+      END 2
+
+      """)
+    expect preview_base("", cabinet.replace("18", "18.1"))
+      == refused_for("the overlay 18.1 is more than the thickness 18.0")
+
+    colliding =
+      preview_base("", cabinet.replace("18", "160").replace("[]", `[{"from": 630, "to": 720}]`))
+    expect colliding.exit_code == 1 and colliding.stdout == ""
+    expect colliding.stderr.lines() == [
+      "boring: cabinet base is refused: the plate screw at x=37.0 y=640.0 on left-side is closer than 5.0 mm to the shelf-pin hole at x=37.0 y=640.0 on left-side",
+      "boring: cabinet base is refused: the hinge cup at x=22.5 y=766.0 on left-door is closer than 5.0 mm to the shelf-pin hole at x=37.0 y=640.0 on left-side",
+    ]
+  })
+}
+
 test "a refused job prints no pattern" with scenarios {
   with_tool(() => {
     expect run_command("preview colliding") == CommandResult { exit_code: 1, stderr: collision }
@@ -332,7 +363,12 @@ test "a revision prints, shows and compares as it did, whatever the rules now re
     expect run_command("show utility 1").stdout.contains(`"hinge_offset": 40.0`)
     expect run_command("show utility 2").stdout.contains(`"overlay": 160.0`)
 
-    // The job can go on from them.
+    // Neither can be saved again, not even the latest, but the job can go on from them.
+    for number in [1, 2] {
+      scenarios.write_file("shown", run_command("show utility {number}").stdout)
+      expect run_command("save utility shown").exit_code == 1
+    }
+
     expect run_command("save utility wall") == printed("saved utility revision 3\n")
   })
 }

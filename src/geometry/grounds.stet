@@ -21,6 +21,10 @@ pub spec fn is_grounded(settings: Settings, cabinet: Cabinet, refusal: Refusal) 
     :under_panel(kind, hole, panel) => promises.is_side(kind)
       and is_wanted(settings, cabinet, kind, hole)
       and is_lowest_reached(cabinet.height, settings.thickness, hole, panel)
+    :overlay_too_large(overlay, thickness) => cabinet.hinges > 0
+      and overlay == cabinet.overlay
+      and thickness == settings.thickness
+      and overlay > thickness
   }
 }
 

@@ -12,6 +12,7 @@ pub type Fault =
   | too_close
   | off_edge
   | under_panel(PartKind, Hole, Panel)
+  | tall_door
 
 pub fn plan(settings: Settings, cabinet: Cabinet) -> List<Part> fails Fault {
   rows = [settings.setback.units, cabinet.depth.units - settings.setback.units]
@@ -50,6 +51,7 @@ pub fn plan(settings: Settings, cabinet: Cabinet) -> List<Part> fails Fault {
   if has_collision(settings, pins, hinges) { fail Fault.too_close }
   if (sides + doors).any(has_broken_edge) { fail Fault.off_edge }
   for side in sides { check_panels(settings, side) }
+  if doors.any(door => door.height > cabinet.height) { fail Fault.tall_door }
   sides + doors
 }
 

@@ -69,6 +69,10 @@ fn plan_cabinet(settings: Settings, cabinet: Cabinet) -> List<Part> fails Refusa
   if not collisions.is_empty() { fail Refusal.too_close(collisions, settings.clearance) }
   check_edges(parts)
   check_panels(parts, settings.thickness)
+  if cabinet.hinges > 0 and cabinet.overlay > settings.thickness {
+    fail Refusal.overlay_too_large(cabinet.overlay, settings.thickness)
+  }
+
   proof spacing.holes_are_apart(settings, cabinet, parts)
   parts
 }

@@ -78,7 +78,13 @@ test "a screw's distance is measured on the slant, and to the back row too" {
 
 test "a cup is measured by its height on the hung door, wherever the row is" {
   cabinet = Cabinet { ..low_pin, overlay: each(0, 16, 40) }
-  expect verdict(cabinet, Settings { setback: 100, clearance: 28 }) == "accepted"
+  expect verdict(cabinet, Settings { setback: 100, clearance: 28 })
+    == if cabinet.overlay == 40 {
+      "the overlay 40.0 is more than the thickness 18.0"
+    } else {
+      "accepted"
+    }
+
   expect verdict(cabinet, Settings { setback: 100, clearance: 28.1 }).starts_with("the hinge cup")
 }
 
@@ -132,6 +138,26 @@ test "a hole under a panel doesn't hide a hinge in a pin row, or a broken edge" 
     == "the hinge cup at x=17.5 y=46.0 on left-door would break the part's edge"
 }
 
+test "a door's overlay may be the thickness and no more, and an open cabinet's may be anything" {
+  door = Cabinet { ..base, hinged: each(Hinged.all) }
+  settings = Settings { thickness: 25 }
+  expect verdict(Cabinet { ..door, overlay: 25 }, settings) == "accepted"
+  expect verdict(Cabinet { ..door, overlay: 25.1 }, settings)
+    == "the overlay 25.1 is more than the thickness 25.0"
+  expect verdict(Cabinet { ..door, overlay: 10_000, hinges: 0 }, settings) == "accepted"
+}
+
+test "too large an overlay is named only if there's no other fault" {
+  tall_door = Cabinet { ..base, overlay: 160 }
+  expect verdict(tall_door) == "the overlay 160.0 is more than the thickness 18.0"
+  expect verdict(tall_door, Settings { hinge_offset: 40 }).ends_with("would run into the top panel")
+  expect verdict(tall_door, Settings { cup_inset: 17.5 }).ends_with("would break the part's edge")
+  expect verdict(Cabinet { ..tall_door, hinges: 3 }, Settings { hinge_offset: 40 })
+      .lines()
+      .count(line => line.contains("is closer than"))
+    == 3
+}
+
 test "a job is refused whole, with each cabinet that's at fault" {
   cabinets = Map.of_pairs<Name, Cabinet>([
     ("shallow", Cabinet { ..base, depth: 60 }),
@@ -158,6 +184,7 @@ fn fault_of(refusal: Refusal) -> Fault {
     :off_edge(_, _) => :off_edge
     :too_close(_, _) => :too_close
     :under_panel(side, hole, panel) => :under_panel(side, hole, panel)
+    :overlay_too_large(_, _) => :tall_door
   }
 }
 
@@ -175,7 +202,11 @@ test "a shop's cabinet is refused just when a model refuses it, and else has the
 ) {
   for hinges in 0..=5 {
     for hinged in Hinged.all {
-      expect_as_model(sketch.settings(), sketch.cabinet(hinges, hinged))
+      (settings, cabinet) = (sketch.settings(), sketch.cabinet(hinges, hinged))
+      expect_as_model(settings, cabinet)
+
+      // Many sketches have too large an overlay, and would never have their doors compared.
+      expect_as_model(settings, Cabinet { ..cabinet, overlay: settings.thickness })
     }
   }
 }

@@ -17,6 +17,7 @@ pub spec fn is_sound(settings: Settings, cabinet: Cabinet, parts: [Part]) -> Boo
     and keeps_clearance(parts, settings.clearance)
     and no_edge_is_broken(parts)
     and no_hole_is_under_a_panel(parts, settings.thickness)
+    and no_door_overhangs(cabinet, parts)
     and none_goes_through(settings, parts)
     and no_holes_merge(parts)
 }
@@ -278,6 +279,15 @@ pub spec fn no_hole_is_under_a_panel(parts: [Part], thickness: Mm) -> Bool {
           < 2 * hole.y.units
           < 2 * (part.height.units - thickness.units) - hole.diameter.units
       }
+    }
+  }
+}
+
+// No door is taller than its cabinet, or reaches past either end of it when it's hung.
+pub spec fn no_door_overhangs(cabinet: Cabinet, parts: [Part]) -> Bool {
+  every door in parts {
+    if not is_side(door.kind) {
+      door.bottom.units >= 0 and door.bottom.units + door.height.units <= cabinet.height.units
     }
   }
 }

@@ -13,6 +13,7 @@ pub type Refusal =
   | off_edge(PartKind, Hole)
   | too_close(List<Collision>, clearance: Mm)
   | under_panel(PartKind, Hole, Panel)
+  | overlay_too_large(overlay: Mm, thickness: Mm)
 
 // Returns a line for each fault.
 pub fn Refusal.reasons(self) -> List<Text> {
@@ -25,6 +26,9 @@ pub fn Refusal.reasons(self) -> List<Text> {
     :too_close(collisions, clearance) => collisions.map(found => describe(found, clearance))
     :under_panel(side, hole, panel) => [
       "{hole.description(side)} would run into the {panel.name} panel",
+    ]
+    :overlay_too_large(overlay, thickness) => [
+      "the overlay {overlay} is more than the thickness {thickness}",
     ]
   }
 }
