@@ -750,6 +750,16 @@ test "a damaged note of the last number is reported, and the next save replaces 
   })
 }
 
+test "a job of which only last-saved is left has lost its revisions" with scenarios {
+  with_tool(() => {
+    scenarios.write_file("jobs/kitchen.job/last-saved", "2\n")
+    expect run_command("print kitchen") == failed_with(
+      3,
+      "job kitchen: revision 2 was saved, but its journal no longer has it. {advice}",
+    )
+  })
+}
+
 type Remains = whole | shortened | gone
 type Unreadable = folder | denied
 
