@@ -2,7 +2,8 @@
 
 `boring` plans the 32 mm system holes for a job of cabinets: shelf-pin rows and plate screws in the
 sides, and hinge cups in the doors. It refuses a cup or a screw that's too close to a shelf-pin
-hole, and keeps every change to a job as a numbered revision.
+hole, a hole under the top or bottom panel, and a door that's taller than its cabinet. It keeps every
+change to a job as a numbered revision.
 
 ## Running it
 Build it with `stet build -o tmp/boring`, and put it on your PATH. Then:
@@ -23,7 +24,7 @@ If a job's journal is damaged, restore the whole of its folder, NAME.job, from a
 only lost its end, you can instead remove revisions.end and last-saved from that folder, and go on
 with the revisions that are left. The lost numbers are then used again.
 
-A refusal names both holes:
+The refusal of a hinge that's too close names both holes:
 
     boring: cabinet base is refused: the hinge cup at x=22.5 y=622.0 on left-door is closer than 5.0 mm to the shelf-pin hole at x=37.0 y=608.0 on left-side
 
@@ -35,7 +36,7 @@ most one decimal place. A job's or a cabinet's name has only letters, digits, `-
 |-|-|
 | `height`, `depth` | the size of its sides |
 | `shelves` | a list of ranges to bore for pins, `from` and `to` a height above the bottom edge |
-| `overlay` | how far a door reaches past the opening, at the top and at the bottom |
+| `overlay` | how far a door reaches past the opening, at the top and at the bottom: at most the `thickness` |
 | `hinges` | how many each door has, or 0 for no door |
 | `hinged` | `left` (the default), `right`, or `both` for a pair of doors |
 
@@ -74,6 +75,8 @@ For every job that the planner accepts, whatever its settings:
   [NOTES.md](NOTES.md) says.
 - No hole reaches an edge of its part, goes through it or cuts into a different hole. A door's far
   edge isn't known, since a job gives no widths.
+- Every hole in a side lies clear between the top and bottom panels, without touching either.
+- No door is taller than its cabinet, or hangs past its top or bottom.
 - Each shelf range is within its cabinet and has a grid line, and neither the pin rows nor the cups
   touch.
 
@@ -81,8 +84,8 @@ For every job that it refuses:
 - It names a cabinet, and each fault that it names is one that the cabinet really has. So a sound
   job is never refused.
 - If that cabinet has room for its shelves and hinges, the refusal names every cup and screw that's
-  too close, each with its nearest pin hole. The job calls for both holes of each pair that's
-  named, and they do collide.
+  too close, each with its nearest pin hole, whatever else is wrong. The job calls for both holes of
+  each pair that's named, and they do collide.
 
 For revisions:
 - A save writes at most one record, which decodes as the new plan under the number after the last
@@ -90,21 +93,26 @@ For revisions:
   disk, and says "unchanged" only if the latest revision has the same plan.
 - Replaying accepts a revision just when its number is the next, starting at 1.
 - A save writes its number to the file last-saved before it reports it. A journal that has fewer
-  revisions than that is neither printed nor opened for writing. Reading the file is only tested.
+  revisions than that is neither printed nor opened for writing. Nor is one whose last-saved can't
+  be read, unless it's missing. That the file read is the one written is only tested.
+- Reading a job only reads, locks and syncs its files.
 
 These proofs begin with a job that has been read, and end with its parts and holes as values. They
 don't rule out a panic. The limits on a length, a name and the hole depth are checked at run time,
 as a job is read. A saved revision isn't checked against the rules again when it's printed.
 
 ## What's only tested
-- That the planner doesn't panic, which of several faults it reports, and that it lists each hole
-  once and in order. A slow model checks these, and all of the geometry above, with every setting.
+- That the planner doesn't panic, which of several faults it reports, which of several holes under
+  a panel it names, and that it lists each hole once and in order. A slow model checks these, and all
+  of the geometry above, with every setting.
 - That a refusal lists every cabinet at fault, and prints all that the check of the clearance found.
 - That revisions read back the same, with no gap in their numbers, after a kill, a power cut or a
   disk error at each step of a save, and when several commands run at once.
 - That every command refuses a journal that's damaged, shortened, emptied or wrongly numbered, or
-  that has lost a file, and leaves it as it is.
-- That a revision from an older planner prints as it was planned.
+  that has lost a file, and leaves it as it is. If the refusal says to remove files, the job can go
+  on once they're removed.
+- That a revision from an older planner prints, shows and compares as it was planned, even if it
+  would now be refused.
 - Reading job files, the wording of refusals and the printed lines.
 - That a diff names each field that changed, and has exactly the lines by which two printed
   revisions differ.
