@@ -50,8 +50,8 @@ None.
   The order of the cabinets in the file doesn't count as a change. A newer planner's holes do.
 - A revision keeps the patterns that were planned for it, and prints those even if the planner changes.
   Saving its job again is refused if today's rules refuse it, even if it's the latest revision.
-- Printing never writes. So a revision whose save was killed can print, but its loss can go unnoticed
-  until the job's next save.
+- Printing never writes. So a revision whose save was killed can print, but its loss can go
+  unnoticed until the job's next save.
 - One account keeps the jobs. The log's files can be read only by the account that made them.
 - Commands on one job wait for a save that's under way.
 - A damaged journal is reported by every command, and nothing is printed from it, added to it or

@@ -2,8 +2,8 @@
 
 `boring` plans the 32 mm system holes for a job of cabinets: shelf-pin rows and plate screws in the
 sides, and hinge cups in the doors. It refuses a cup or a screw that's too close to a shelf-pin
-hole, a hole under the top or bottom panel, and a door that's taller than its cabinet. It keeps every
-change to a job as a numbered revision.
+hole, a hole under the top or bottom panel, and a door that's taller than its cabinet. It keeps
+every change to a job as a numbered revision.
 
 ## Running it
 Build it with `stet build -o tmp/boring`, and put it on your PATH. Then:
@@ -103,8 +103,8 @@ as a job is read. A saved revision isn't checked against the rules again when it
 
 ## What's only tested
 - That the planner doesn't panic, which of several faults it reports, which of several holes under
-  a panel it names, and that it lists each hole once and in order. A slow model checks these, and all
-  of the geometry above, with every setting.
+  a panel it names, and that it lists each hole once and in order. A slow model checks these, and
+  all of the geometry above, with every setting.
 - That a refusal lists every cabinet at fault, and prints all that the check of the clearance found.
 - That revisions read back the same, with no gap in their numbers, after a kill, a power cut or a
   disk error at each step of a save, and when several commands run at once.
