@@ -6,8 +6,8 @@ None.
 ## Rules that must always hold
 1. Every shelf-pin hole is on the 32 mm grid from the system line, in whole tenths of a millimetre.
 2. No hinge cup or plate screw is closer to a shelf-pin hole than the clearance. A job that breaks
-   this is refused, and the refusal names both holes, even if the cabinet also has a hole at an edge
-   or under a panel, or too large an overlay.
+   this, after any fitting, is refused, and the refusal names both holes, even if the cabinet also
+   has a hole at an edge or under a panel, too large an overlay or a range with no level left.
 3. The machine is never told to spoil a part, by a hole that runs off its edge, through it or into
    another hole.
 4. A door's cups line up with the plates on its side.
@@ -19,13 +19,16 @@ None.
 9. A revision that's already saved prints, shows and compares as before, even if it would now be
    refused.
 10. A journal that may have lost a reported revision is refused.
+11. In an accepted job, every asked level is bored, every level has all four holes, and a range
+    loses only levels that a hinge or a panel is in the way of.
+12. A job that's accepted without `fit` has the same patterns with it.
 
 ## Other rules
 - The clearance is between the holes' edges, and a gap of exactly the clearance is accepted.
 - From a cup to a pin hole, only the difference in height counts, with the door hung. The hinge's
   arm runs back from the cup across the row, so a shelf at that height would foul it.
 - A plate screw may not go into a pin hole. To have shelves on both sides of a middle hinge, a
-  cabinet has several shelf ranges.
+  cabinet has several shelf ranges, or the job has `fit`.
 - The overlay is measured from the opening: it's how far the door covers the top and bottom panels.
   It sets the door's height and where the cups are on it, but not how far they are from its hinged
   edge, which is a setting.
@@ -35,7 +38,20 @@ None.
 - Hinges are spread evenly between the hinge offsets, and a single one goes in the middle. Each
   then moves to the nearest point halfway between two grid lines, or the lower one in a tie.
 - A cabinet is refused if a shelf range runs past its top or has no grid line in it, if its two pin
-  rows would touch or cross, or if two of its cups would.
+  rows would touch or cross, or if two of its cups would. That's judged before any fitting.
+- A level is the four pin holes at one grid height: front and back, on both sides. Each entry of
+  `shelves_at` asks for one at the nearest grid line, or the lower in a tie, in a shelf range or not.
+  Its holes are checked like any other pin holes, so one that's past an end of the side breaks its
+  edge. No hole is listed twice.
+- With `fit`, the inner hinges make way first, from the bottom up. One whose cup or screws are too
+  close to an asked level moves by 32, 64 or 96, on every door, with its plates. It takes the
+  shortest move, downward in a tie, that clears all asked levels and leaves it more than 35 from the
+  hinges below and above, as those then stand, and on the same side of each. With no such move, it
+  stays. The lowest and highest hinges never move.
+- With `fit`, a level of a shelf range is then left out, whole, if any of its holes would be too
+  close to a cup or a screw, or would reach a panel. An asked level is never left out, and counts as
+  a level of each range that it's in. A range that has lost every level is refused, and the first
+  one typed is named.
 - The bottom panel covers a side from 0 to the thickness, and the top panel from the height less the
   thickness to the height. A cabinet is refused if the edge of a pin hole or a plate screw reaches
   either, even just touching it. The refusal names the first such hole in the order of printing, and
@@ -44,8 +60,15 @@ None.
   overlay is accepted.
 - One refused cabinet refuses the whole job. The refusal lists every such cabinet, with one kind of
   fault each. A bad shelf range, or rows or cups that touch, come first, since there's then no
-  pattern. Next come all of the cups and screws that are too close, each with the nearest pin hole,
-  then a broken edge, then a hole under a panel, and last the overlay.
+  pattern. The rest are judged on the holes that remain after any fitting: all of the cups and
+  screws that are too close, each with the nearest pin hole, then a broken edge, a hole under a
+  panel, the overlay, and last a range with no level left.
+- `explain` takes the cabinets in the order of printing. Each has a line for every entry of
+  `shelves_at` that's off the grid, in the order typed, even a repeated one and even without `fit`.
+  Then it has one for each hinge that moved, and one of the levels left out, rising, each once.
+- `fit` and `shelves_at` are saved as typed, so a new order or a repeat in `shelves_at` is a change.
+  `diff` names each after its owner's other fields. `show` writes each last, and only when it isn't
+  the default.
 - Saving a job that's the same as its latest revision adds no revision, so a save is safe to repeat.
   The order of the cabinets in the file doesn't count as a change. A newer planner's holes do.
 - A revision keeps the patterns that were planned for it, and prints those even if the planner changes.
