@@ -373,6 +373,75 @@ test "a revision prints, shows and compares as it did, whatever the rules now re
   })
 }
 
+// The last release before `shelves_at` and `fit` saved this job file as revision 1.
+const study_journal = embed "samples/study.job/"
+
+const study = """
+  \{"cabinets": \{"wall": \{
+    "height": 900, "depth": 320, "overlay": 16, "hinges": 3, "shelves": [\{"from": 500, "to": 550}]
+  }}}
+  """
+
+const study_shown = """
+  \{
+    "settings": \{
+      "system_line": 32.0,
+      "setback": 37.0,
+      "clearance": 5.0,
+      "thickness": 18.0,
+      "hole_depth": 13.0,
+      "hinge_offset": 80.0,
+      "cup_inset": 22.5,
+      "plate_setback": 37.0
+    },
+    "cabinets": \{
+      "wall": \{
+        "height": 900.0,
+        "depth": 320.0,
+        "shelves": [
+          \{
+            "from": 500.0,
+            "to": 550.0
+          }
+        ],
+        "overlay": 16.0,
+        "hinges": 3,
+        "hinged": "left"
+      }
+    }
+  }
+
+  """
+
+fn with_shelves_at(source: Str, heights: Str) -> Text {
+  source.replace(`"shelves"`, `"shelves_at": ` + heights + `, "shelves"`)
+}
+
+fn save_study(source: Str) -> Text {
+  scenarios.write_file("study", source)
+  run_command("save study study").stdout
+}
+
+test "an older release's job shows as it did, and is unchanged until a new field is"
+    with scenarios {
+  with_tool(() => {
+    for (file, contents) in study_journal {
+      scenarios.write_file("jobs/study.job/{file}", contents)
+    }
+
+    expect run_command("show study") == printed(study_shown)
+    expect save_study(study) == "study is unchanged from revision 1\n"
+    expect save_study(with_shelves_at(study, "[]")) == "study is unchanged from revision 1\n"
+
+    // None of these moves a hole.
+    expect save_study(with_shelves_at(study, "[512, 540]")) == "saved study revision 2\n"
+    expect save_study(with_shelves_at(study, "[540, 512]")) == "saved study revision 3\n"
+    expect save_study(run_command("show study").stdout) == "study is unchanged from revision 3\n"
+    expect run_command("diff study 1 3")
+      == printed("cabinet wall: shelves_at [] -> [540.0, 512.0]\n")
+  })
+}
+
 test "history lists each revision, with when it was saved" with scenarios {
   with_kitchen(() => {
     scenarios.move_clock(24h)

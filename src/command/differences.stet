@@ -70,7 +70,7 @@ fn setting_fields(settings: Settings) -> List<Field> {
 }
 
 fn cabinet_fields(cabinet: Cabinet) -> List<Field> {
-  Cabinet { height, depth, shelves, overlay, hinges, hinged } = cabinet
+  Cabinet { height, depth, shelves, overlay, hinges, hinged, shelves_at } = cabinet
   ranges = shelves.map(range => "{range.from} to {range.to}").join(", ")
   [
     field("height", height),
@@ -79,6 +79,7 @@ fn cabinet_fields(cabinet: Cabinet) -> List<Field> {
     field("overlay", overlay),
     field("hinges", hinges),
     field("hinged", hinged.name),
+    field("shelves_at", "[{shelves_at.map(y => "{y}").join(", ")}]"),
   ]
 }
 

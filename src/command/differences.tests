@@ -41,7 +41,7 @@ test "each field that changes is shown under its own name, with its own values" 
     \{"settings": \{"system_line": 9.5, "setback": 50, "clearance": 4, "thickness": 19,
       "hole_depth": 12, "hinge_offset": 100, "cup_inset": 21.5, "plate_setback": 28},
     "cabinets": \{"a": \{"height": 720, "depth": 560, "shelves": [\{"from": 300, "to": 360}],
-      "overlay": 16, "hinges": 2, "hinged": "left"}}}
+      "overlay": 16, "hinges": 2, "hinged": "left", "shelves_at": []}}}
     """
   (was, now, shown) = each(
     ("9.5", "10", "settings: system_line 9.5 -> 10.0"),
@@ -58,6 +58,7 @@ test "each field that changes is shown under its own name, with its own values" 
     ("16", "0", "cabinet a: overlay 16.0 -> 0.0"),
     (": 2,", ": 0,", "cabinet a: hinges 2 -> 0"),
     ("left", "both", "cabinet a: hinged left -> both"),
+    ("[]", "[430, 330]", "cabinet a: shelves_at [] -> [430.0, 330.0]"),
   )
   before = plan.plan_job(job.parse(entered))
   after = plan.plan_job(job.parse(entered.replace(was, now)))

@@ -41,3 +41,10 @@ pub fn nearest_midpoint(system_line: Length, y: Mm) -> Mm {
   line_above = system_line + pitch * (y - system_line).units.ceil_div(pitch.units)
   line_above - 16
 }
+
+// Returns the grid line nearest to `y`, or the lower of two that are equally near.
+pub fn nearest_line(system_line: Length, y: Length) -> Mm {
+  claim is_on_grid(system_line, result) and y - 16 <= result < y + 16
+
+  nearest_midpoint(system_line, y - 16) + 16
+}

@@ -14,3 +14,10 @@ test "a height that's on a grid line goes to the midpoint below" {
   expect nearest_midpoint(32, 640.1) == 656
   expect nearest_midpoint(500, 80) == 68
 }
+
+test "a height that's halfway between two grid lines goes to the lower, even below the side" {
+  expect nearest_line(32, 464) == 448
+  expect nearest_line(32, 464.1) == 480
+  expect nearest_line(32, 480) == 480
+  expect nearest_line(500, 4) == -12
+}

@@ -56,7 +56,8 @@ pub spec fn has_grid_line(settings: Settings, range: ShelfRange) -> Bool {
 }
 
 pub spec fn do_rows_meet(settings: Settings, cabinet: Cabinet) -> Bool {
-  cabinet.shelves.size > 0 and cabinet.depth.units - 2 * settings.setback.units <= 50
+  cabinet.shelves.size + cabinet.shelves_at.size > 0
+    and cabinet.depth.units - 2 * settings.setback.units <= 50
 }
 
 pub spec fn do_cups_meet(settings: Settings, cabinet: Cabinet) -> Bool {

@@ -41,6 +41,7 @@ pub data Cabinet {
   overlay: Length,  // how far the door reaches past the opening, at the top and at the bottom
   hinges: Size,     // on each door. With 0, the cabinet is open.
   hinged: Hinged = :left,
+  shelves_at: List<Length> = [],  // where the client asked for shelves, as typed
 }
 
 pub data Job { settings: Settings = Settings {}, cabinets: Map<Name, Cabinet> }
@@ -59,5 +60,9 @@ pub fn parse(source: [u8]) -> Job fails InvalidJob {
   }
 }
 
-// Writes a job file that `parse` reads back, with every setting spelled out.
-pub fn Job.file_text(self) -> Text { json.pretty(json.encode(self)) + "\n" }
+// Writes a job file that `parse` reads back. Defaults are spelled out, except for a field that the
+// first release lacked, so that its revisions show as they always did.
+pub fn Job.file_text(self) -> Text {
+  // `omits_defaults` would drop the older fields too. No name can hold a quote, so none can match.
+  json.pretty(json.encode(self).replace(`,"shelves_at":[]`, "")) + "\n"
+}

@@ -44,6 +44,22 @@ test "a mistake is refused, with its place" {
     == "cabinets.base: appears twice"
 }
 
+test "asked shelves are lengths, and are kept as typed" {
+  job = parse(job_file(base + `, "shelves_at": [700, 450.5, 700]`))
+  expect job.cabinets["base"].shelves_at == [700, 450.5, 700]
+  expect complaint(job_file(base + `, "shelves_at": [450, 10000.1]`))
+    == "cabinets.base.shelves_at[1]: must be 0 to 10000"
+}
+
+fn shown(source: Str) -> Text { parse(source).file_text().words().list().join("") }
+
+test "asked shelves are written last, and only if there are any" {
+  expect shown(job_file(`"shelves_at": [450], ` + base))
+    .ends_with(`"hinged":"left","shelves_at":[450.0]}}}`)
+  expect shown(job_file(`"shelves_at": [], ` + base, name: each("base", "shelves_at")))
+    .ends_with(`"shelves":[],"overlay":16.0,"hinges":2,"hinged":"left"}}}`)
+}
+
 test "a job that's written reads back" (settings: Settings, cabinet: Cabinet) {
   job = Job { settings, cabinets: Map.of_pairs([("base", cabinet)]) }
   expect parse(job.file_text()) == job

@@ -19,8 +19,9 @@ pub fn lay_out(settings: Settings, cabinet: Cabinet) -> List<Part> fails Refusal
   claim if succeeds { grounds.has_room(settings, cabinet) }
   claim if fails refusal { grounds.is_grounded(settings, cabinet, refusal) }
 
-  pins = pin_holes(settings, cabinet)
+  levels = level_heights(settings, cabinet, asked_levels(settings, cabinet))
   hinges = hinge_heights(settings, cabinet)
+  pins = pin_holes(settings, cabinet, levels)
   left = if cabinet.hinged is :left | :both { hinges[..] } else { [] }
   right = if cabinet.hinged is :right | :both { hinges[..] } else { [] }
 
@@ -37,13 +38,24 @@ fn hole(kind: HoleKind, settings: Settings, x: Mm, y: Mm) -> Hole {
   Hole { kind, x, y, diameter: kind.diameter, depth: settings.hole_depth }
 }
 
-// Returns a side's front row, and then its back row.
-fn pin_holes(settings: Settings, cabinet: Cabinet) -> List<Hole> fails Refusal {
-  claim if succeeds { promises.has_both_rows(settings, cabinet, result) }
-  claim if succeeds {
-    every pin in result { pin.kind is :pin }
-  }
+// Returns the levels that `shelves_at` asks for, each once, from the bottom up.
+fn asked_levels(settings: Settings, cabinet: Cabinet) -> List<Mm> {
+  claim every y: Mm { result.has(y) == promises.is_asked(settings, cabinet, y) }
 
+  rising(cabinet.shelves_at.map(y => grid.nearest_line(settings.system_line, y)))
+}
+
+// Sorts the heights, and drops the repeats.
+fn rising(take heights: List<Mm>) -> List<Mm> {
+  claim every y: Mm { result.has(y) == (old heights).has(y) }
+
+  heights.sort()
+  heights.dedup()
+  heights
+}
+
+// Returns the asked levels and those of the shelf ranges, each once, from the bottom up.
+fn level_heights(settings: Settings, cabinet: Cabinet, asked: [Mm]) -> List<Mm> fails Refusal {
   for range in cabinet.shelves {
     if range.to > cabinet.height { fail Refusal.range_above_top(range) }
     if grid.heights_in(settings.system_line, [range]).is_empty() {
@@ -51,12 +63,19 @@ fn pin_holes(settings: Settings, cabinet: Cabinet) -> List<Hole> fails Refusal {
     }
   }
 
-  heights = grid.heights_in(settings.system_line, cabinet.shelves)
+  levels = rising(grid.heights_in(settings.system_line, cabinet.shelves) + asked)
+  between_rows = cabinet.depth - settings.setback * 2
+  if not levels.is_empty() and between_rows <= HoleKind.pin.diameter { fail Refusal.rows_meet }
+  levels
+}
+
+// Returns a side's front row, and then its back row.
+fn pin_holes(settings: Settings, cabinet: Cabinet, levels: [Mm]) -> List<Hole> {
+  claim every pin in result { pin.kind is :pin }
+
   front: Mm = settings.setback
   back = cabinet.depth - settings.setback
-  if not heights.is_empty() and back - front <= HoleKind.pin.diameter { fail Refusal.rows_meet }
-
-  heights.map(y => hole(:pin, settings, front, y)) + heights.map(y => hole(:pin, settings, back, y))
+  levels.map(y => hole(:pin, settings, front, y)) + levels.map(y => hole(:pin, settings, back, y))
 }
 
 // Returns the heights of the hinges' centres on the side, from the bottom up. Each is halfway

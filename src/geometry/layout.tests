@@ -22,6 +22,12 @@ test "both sides get two rows of pins, and the hinged one gets the plates" {
   expect places(right, :plate) == ""
 }
 
+test "asked levels join those of the ranges, in order and each once" {
+  parts = lay_out(Settings {}, Cabinet { ..base, shelves_at: [450, 352, 208, 440, 450] })
+  expect places(parts[each(0, 1)], :pin)
+    == "37.0,192.0 37.0,320.0 37.0,352.0 37.0,448.0 523.0,192.0 523.0,320.0 523.0,352.0 523.0,448.0"
+}
+
 test "the overlay sets a door's height, and its cups stay level with the plates" {
   full = lay_out(Settings {}, base)[2]
   expect full.height == 716 and places(full, :cup) == "22.5,78.0 22.5,622.0"

@@ -16,7 +16,8 @@ pub type Fault =
 
 pub fn plan(settings: Settings, cabinet: Cabinet) -> List<Part> fails Fault {
   rows = [settings.setback.units, cabinet.depth.units - settings.setback.units]
-  pin_heights = shelf_lines(settings, cabinet)
+  asked = cabinet.shelves_at.map(shelf => nearest_line(settings, shelf.units))
+  pin_heights = Set.of(shelf_lines(settings, cabinet) + asked).keys().sorted()
   if not pin_heights.is_empty() and rows[0] + 25 >= rows[1] - 25 { fail Fault.rows_meet }
   hinges = hinge_heights(settings, cabinet)
 
@@ -63,6 +64,10 @@ fn hole(settings: Settings, kind: HoleKind, x: Int, y: Int) -> Hole {
 // Every grid line from well below the lowest cabinet to well above the tallest.
 fn grid_lines(settings: Settings) -> List<Int> {
   List.filled_by(1000, step => settings.system_line.units + 320 * (step - 650))
+}
+
+fn nearest_line(settings: Settings, shelf: Int) -> Int {
+  grid_lines(settings).min_by(y => ((y - shelf).abs(), y)) else panic("no grid lines")
 }
 
 fn shelf_lines(settings: Settings, cabinet: Cabinet) -> List<Int> fails Fault {
@@ -145,6 +150,7 @@ pub data Sketch {
   height: Height,
   depth: Depth,
   shelves: Ranges,
+  shelves_at: Shelves,
   overlay: Gap,
 }
 
@@ -159,6 +165,8 @@ pub type Depth = Int where 1500 <= it <= 9000
 pub type RangeStart = Int where 100 <= it <= 4000
 pub type RangeSpan = Int where 320 <= it <= 2900
 pub type Ranges = List<(RangeStart, RangeSpan)> where it.size <= 3
+pub type Shelf = Int where 1500 <= it <= 7000
+pub type Shelves = List<Shelf> where it.size <= 4
 
 pub fn length(tenths: Int) -> Length { Mm.units(tenths) }
 
@@ -186,5 +194,6 @@ pub fn Sketch.cabinet(self, hinges: Size, hinged: Hinged) -> Cabinet {
     overlay: length(@overlay),
     hinges,
     hinged,
+    shelves_at: @shelves_at.map(tenths => length(tenths)),
   }
 }

@@ -158,6 +158,18 @@ test "too large an overlay is named only if there's no other fault" {
     == 3
 }
 
+test "an asked level is checked like any other pin holes" {
+  bare = Cabinet { ..base, shelves: [] }
+  expect verdict(Cabinet { ..bare, shelves_at: [100] }).lines().size == 2
+  expect verdict(Cabinet { ..bare, shelves_at: [700] })
+    == "the shelf-pin hole at x=37.0 y=704.0 on left-side would run into the top panel"
+  expect verdict(Cabinet { ..bare, shelves_at: [10_000] })
+    == "the shelf-pin hole at x=37.0 y=9984.0 on left-side would break the part's edge"
+  expect verdict(Cabinet { ..bare, shelves_at: [0] }, Settings { system_line: 20 })
+    == "the shelf-pin hole at x=37.0 y=-12.0 on left-side would break the part's edge"
+  expect verdict(Cabinet { ..bare, shelves_at: [300], depth: 79 }).starts_with("it's too shallow")
+}
+
 test "a job is refused whole, with each cabinet that's at fault" {
   cabinets = Map.of_pairs<Name, Cabinet>([
     ("shallow", Cabinet { ..base, depth: 60 }),
@@ -206,7 +218,9 @@ test "a shop's cabinet is refused just when a model refuses it, and else has the
       expect_as_model(settings, cabinet)
 
       // Many sketches have too large an overlay, and would never have their doors compared.
-      expect_as_model(settings, Cabinet { ..cabinet, overlay: settings.thickness })
+      flush = Cabinet { ..cabinet, overlay: settings.thickness }
+      expect_as_model(settings, flush)
+      expect_as_model(settings, Cabinet { ..flush, shelves_at: [] })
     }
   }
 }

@@ -64,7 +64,19 @@ pub spec fn is_bored_to_size(settings: Settings, hole: Hole) -> Bool {
     and hole.diameter.units == if hole.kind is :cup { 350 } else { 50 }
 }
 
-// Each pin hole is in one of the two rows, on the grid and in a shelf range.
+// It's the grid line nearest to an entry of `shelves_at`, or the lower one in a tie.
+pub spec fn is_asked(settings: Settings, cabinet: Cabinet, y: Mm) -> Bool {
+  is_on_grid(settings.system_line, y)
+    and any shelf in cabinet.shelves_at { shelf.units - 160 <= y.units < shelf.units + 160 }
+}
+
+// The job calls for four pin holes at this height.
+pub spec fn is_level(settings: Settings, cabinet: Cabinet, y: Mm) -> Bool {
+  is_asked(settings, cabinet, y)
+    or (is_on_grid(settings.system_line, y) and is_in_range(cabinet.shelves, y))
+}
+
+// Each pin hole is in one of the two rows, on the grid and at one of the job's levels.
 pub spec fn pins_are_on_grid(settings: Settings, cabinet: Cabinet, parts: [Part]) -> Bool {
   every part in parts {
     every hole in part.holes {
@@ -75,11 +87,11 @@ pub spec fn pins_are_on_grid(settings: Settings, cabinet: Cabinet, parts: [Part]
 
 pub spec fn is_in_row(settings: Settings, cabinet: Cabinet, hole: Hole) -> Bool {
   is_on_grid(settings.system_line, hole.y)
-    and is_in_range(cabinet.shelves, hole.y)
+    and is_level(settings, cabinet, hole.y)
     and (hole.x == settings.setback or hole.x + settings.setback == cabinet.depth)
 }
 
-// Both sides have a hole in each row, on every grid line that's in a shelf range.
+// Both sides have a hole in each row, at every level.
 pub spec fn no_pin_is_missing(settings: Settings, cabinet: Cabinet, parts: [Part]) -> Bool {
   parts.size >= 2
     and parts[0].kind is :left_side
@@ -90,7 +102,7 @@ pub spec fn no_pin_is_missing(settings: Settings, cabinet: Cabinet, parts: [Part
 
 pub spec fn has_both_rows(settings: Settings, cabinet: Cabinet, holes: [Hole]) -> Bool {
   every y: Mm {
-    if is_on_grid(settings.system_line, y) and is_in_range(cabinet.shelves, y) {
+    if is_level(settings, cabinet, y) {
       has_hole(holes, :pin, settings.setback.units, y.units)
         and has_hole(holes, :pin, cabinet.depth.units - settings.setback.units, y.units)
     }

@@ -1,0 +1,2 @@
+
+3848731345 442 2 1 15
