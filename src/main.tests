@@ -417,6 +417,10 @@ fn with_shelves_at(source: Str, heights: Str) -> Text {
   source.replace(`"shelves"`, `"shelves_at": ` + heights + `, "shelves"`)
 }
 
+fn with_fit(source: Str) -> Text {
+  source.replace(`"cabinets"`, `"settings": {"fit": true}, "cabinets"`)
+}
+
 fn save_study(source: Str) -> Text {
   scenarios.write_file("study", source)
   run_command("save study study").stdout
@@ -439,6 +443,8 @@ test "an older release's job shows as it did, and is unchanged until a new field
     expect save_study(run_command("show study").stdout) == "study is unchanged from revision 3\n"
     expect run_command("diff study 1 3")
       == printed("cabinet wall: shelves_at [] -> [540.0, 512.0]\n")
+    expect save_study(with_fit(with_shelves_at(study, "[540, 512]"))) == "saved study revision 4\n"
+    expect save_study(run_command("show study").stdout) == "study is unchanged from revision 4\n"
   })
 }
 

@@ -55,6 +55,7 @@ fn setting_fields(settings: Settings) -> List<Field> {
     hinge_offset,
     cup_inset,
     plate_setback,
+    fit,
   } = settings
 
   [
@@ -66,6 +67,7 @@ fn setting_fields(settings: Settings) -> List<Field> {
     field("hinge_offset", hinge_offset),
     field("cup_inset", cup_inset),
     field("plate_setback", plate_setback),
+    field("fit", fit),
   ]
 }
 

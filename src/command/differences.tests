@@ -39,7 +39,7 @@ test "each field that changes is shown under its own name, with its own values" 
   // No two fields have the same value, so none can stand in for another.
   entered = """
     \{"settings": \{"system_line": 9.5, "setback": 50, "clearance": 4, "thickness": 19,
-      "hole_depth": 12, "hinge_offset": 100, "cup_inset": 21.5, "plate_setback": 28},
+      "hole_depth": 12, "hinge_offset": 100, "cup_inset": 21.5, "plate_setback": 28, "fit": false},
     "cabinets": \{"a": \{"height": 720, "depth": 560, "shelves": [\{"from": 300, "to": 360}],
       "overlay": 16, "hinges": 2, "hinged": "left", "shelves_at": []}}}
     """
@@ -52,6 +52,7 @@ test "each field that changes is shown under its own name, with its own values" 
     ("100", "140", "settings: hinge_offset 100.0 -> 140.0"),
     ("21.5", "23", "settings: cup_inset 21.5 -> 23.0"),
     ("28", "20", "settings: plate_setback 28.0 -> 20.0"),
+    ("false", "true", "settings: fit false -> true"),
     ("720", "780", "cabinet a: height 720.0 -> 780.0"),
     ("560", "300", "cabinet a: depth 560.0 -> 300.0"),
     ("360", "361", "cabinet a: shelves [300.0 to 360.0] -> [300.0 to 361.0]"),

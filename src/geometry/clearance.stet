@@ -61,20 +61,21 @@ fn nearest_collision(part: Part, hole: Hole, side: Part, clearance: Length) -> H
   }
 
   if hole.kind is :pin or part.kind.is_left != side.kind.is_left { return none }
-  near =
-    side.holes.filter(pin => pin.kind is :pin and is_too_close(part, hole, side, pin, clearance))
-  near.min_by(pin => squared_distance(part, hole, side, pin))
+  lift = part.bottom - side.bottom
+  near = side.holes.filter(pin => pin.kind is :pin and is_too_close(hole, lift, pin, clearance))
+  near.min_by(pin => squared_distance(hole, lift, pin))
 }
 
-// Lengths are doubled and squared, so that nothing is rounded.
-fn is_too_close(part: Part, hole: Hole, side: Part, pin: Hole, clearance: Length) -> Bool {
+// `lift` is how far the bottom edge of the hole's part is above that of the pin hole's. Lengths are
+// doubled and squared, so that nothing is rounded.
+pub fn is_too_close(hole: Hole, lift: Mm, pin: Hole, clearance: Length) -> Bool {
   twice_needed = (hole.diameter + pin.diameter + clearance * 2).units
-  4 * squared_distance(part, hole, side, pin) < twice_needed * twice_needed
+  4 * squared_distance(hole, lift, pin) < twice_needed * twice_needed
 }
 
 // Between centres, in tenths. For a cup, only the height counts, as NOTES.md explains.
-fn squared_distance(part: Part, hole: Hole, side: Part, pin: Hole) -> Int {
-  up = ((part.bottom + hole.y) - (side.bottom + pin.y)).units
+fn squared_distance(hole: Hole, lift: Mm, pin: Hole) -> Int {
+  up = (lift + hole.y - pin.y).units
   across = if hole.kind is :cup { 0 } else { (hole.x - pin.x).units }
   up * up + across * across
 }

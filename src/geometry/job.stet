@@ -26,6 +26,7 @@ pub data Settings {
   hinge_offset: Length = 80,   // of the outer hinges, from a side's ends
   cup_inset: Length = 22.5,    // of a cup's centre, from the door's hinged edge
   plate_setback: Length = 37,  // of the plate screws, from a side's front edge
+  fit: Bool = false,           // whether hinges move and levels are left out, to make room
 } where 0 < hole_depth < thickness, "hole_depth must be more than 0 and less than thickness"
 
 // Heights above a side's bottom edge. Both ends are included.
@@ -60,9 +61,10 @@ pub fn parse(source: [u8]) -> Job fails InvalidJob {
   }
 }
 
-// Writes a job file that `parse` reads back. Defaults are spelled out, except for a field that the
-// first release lacked, so that its revisions show as they always did.
+// Writes a job file that `parse` reads back. Defaults are spelled out, except for the fields that
+// the first release lacked, so that its revisions show as they always did.
 pub fn Job.file_text(self) -> Text {
   // `omits_defaults` would drop the older fields too. No name can hold a quote, so none can match.
-  json.pretty(json.encode(self).replace(`,"shelves_at":[]`, "")) + "\n"
+  written = json.encode(self).replace(`,"fit":false`, "").replace(`,"shelves_at":[]`, "")
+  json.pretty(written) + "\n"
 }

@@ -25,6 +25,7 @@ test "the defaults are those in README.md" {
     hinge_offset: 80,
     cup_inset: 22.5,
     plate_setback: 37,
+    fit: false,
   }
 }
 
@@ -58,6 +59,14 @@ test "asked shelves are written last, and only if there are any" {
     .ends_with(`"hinged":"left","shelves_at":[450.0]}}}`)
   expect shown(job_file(`"shelves_at": [], ` + base, name: each("base", "shelves_at")))
     .ends_with(`"shelves":[],"overlay":16.0,"hinges":2,"hinged":"left"}}}`)
+}
+
+test "fit is true or false, and is written last, only if it's true" {
+  expect shown(job_file(settings: `"fit": true`)).contains(`"plate_setback":37.0,"fit":true},`)
+  expect shown(job_file(name: "fit", settings: `"fit": false`))
+    .contains(`"plate_setback":37.0},"cabinets":{"fit":{`)
+  expect complaint(job_file(settings: each(`"fit": 1`, `"fit": "true"`, `"fit": null`)))
+    .starts_with("settings.fit: ")
 }
 
 test "a job that's written reads back" (settings: Settings, cabinet: Cabinet) {

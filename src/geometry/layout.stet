@@ -1,4 +1,5 @@
 // Where a cabinet's holes go. Whether they're safe to bore there is decided in plan.stet.
+import ./fitting
 import ./grid
 import ./grounds
 import ./job { Cabinet, Length, Mm, Settings, ShelfRange }
@@ -19,8 +20,9 @@ pub fn lay_out(settings: Settings, cabinet: Cabinet) -> List<Part> fails Refusal
   claim if succeeds { grounds.has_room(settings, cabinet) }
   claim if fails refusal { grounds.is_grounded(settings, cabinet, refusal) }
 
-  levels = level_heights(settings, cabinet, asked_levels(settings, cabinet))
-  hinges = hinge_heights(settings, cabinet)
+  asked = asked_levels(settings, cabinet)
+  levels = level_heights(settings, cabinet, asked)
+  hinges = fitting.moved_hinges(settings, cabinet, asked, hinge_heights(settings, cabinet))
   pins = pin_holes(settings, cabinet, levels)
   left = if cabinet.hinged is :left | :both { hinges[..] } else { [] }
   right = if cabinet.hinged is :right | :both { hinges[..] } else { [] }
@@ -32,10 +34,6 @@ pub fn lay_out(settings: Settings, cabinet: Cabinet) -> List<Part> fails Refusal
   if not left.is_empty() { parts.push(door(:left_door, settings, cabinet, left)) }
   if not right.is_empty() { parts.push(door(:right_door, settings, cabinet, right)) }
   parts
-}
-
-fn hole(kind: HoleKind, settings: Settings, x: Mm, y: Mm) -> Hole {
-  Hole { kind, x, y, diameter: kind.diameter, depth: settings.hole_depth }
 }
 
 // Returns the levels that `shelves_at` asks for, each once, from the bottom up.
@@ -75,11 +73,11 @@ fn pin_holes(settings: Settings, cabinet: Cabinet, levels: [Mm]) -> List<Hole> {
 
   front: Mm = settings.setback
   back = cabinet.depth - settings.setback
-  levels.map(y => hole(:pin, settings, front, y)) + levels.map(y => hole(:pin, settings, back, y))
+  levels.map(y => Hole(:pin, settings, front, y)) + levels.map(y => Hole(:pin, settings, back, y))
 }
 
-// Returns the heights of the hinges' centres on the side, from the bottom up. Each is halfway
-// between two grid lines, so that its plate's two screws are on the grid.
+// Returns the heights of the hinges' centres on the side before any fitting, from the bottom up.
+// Each is halfway between two grid lines, so that its plate's two screws are on the grid.
 fn hinge_heights(settings: Settings, cabinet: Cabinet) -> List<Mm> fails Refusal {
   claim if succeeds {
     result.size == cabinet.hinges
@@ -121,8 +119,8 @@ fn side(kind: PartKind, settings: Settings, cabinet: Cabinet, pins: [Hole], hing
 
   var holes = copy pins
   for y in hinges {
-    holes.push(hole(:plate, settings, settings.plate_setback, y - 16))
-    holes.push(hole(:plate, settings, settings.plate_setback, y + 16))
+    holes.push(Hole(:plate, settings, settings.plate_setback, y - 16))
+    holes.push(Hole(:plate, settings, settings.plate_setback, y + 16))
   }
 
   Part { kind, height: cabinet.height, width: cabinet.depth, bottom: 0, holes }
@@ -132,6 +130,6 @@ fn door(kind: PartKind, settings: Settings, cabinet: Cabinet, hinges: [Mm]) -> P
   claim every cup in result.holes { hinges.has(result.bottom + cup.y) }
 
   bottom = settings.thickness - cabinet.overlay
-  holes = hinges.map(y => hole(:cup, settings, settings.cup_inset, y - bottom))
+  holes = hinges.map(y => Hole(:cup, settings, settings.cup_inset, y - bottom))
   Part { kind, height: cabinet.height - bottom * 2, width: none, bottom, holes }
 }

@@ -19,14 +19,17 @@ pub fn plan(settings: Settings, cabinet: Cabinet) -> List<Part> fails Fault {
   asked = cabinet.shelves_at.map(shelf => nearest_line(settings, shelf.units))
   pin_heights = Set.of(shelf_lines(settings, cabinet) + asked).keys().sorted()
   if not pin_heights.is_empty() and rows[0] + 25 >= rows[1] - 25 { fail Fault.rows_meet }
-  hinges = hinge_heights(settings, cabinet)
+  var hinges = hinge_heights(settings, cabinet)
+  if settings.fit {
+    make_way(settings, level_holes(settings, rows, asked), edit hinges)
+  }
 
   // A door covers the opening between the top and bottom panels, and the overlay at each end.
   opening = cabinet.height.units - 2 * settings.thickness.units
   door_height = Mm.units(opening + 2 * cabinet.overlay.units)
   door_bottom = settings.thickness.units - cabinet.overlay.units
 
-  pins = rows.flat_map(x => pin_heights.map(y => hole(settings, :pin, x, y)))
+  pins = level_holes(settings, rows, pin_heights)
   screws = hinges.flat_map(y => {
     [y - 160, y + 160].map(at => hole(settings, :plate, settings.plate_setback.units, at))
   })
@@ -59,6 +62,10 @@ pub fn plan(settings: Settings, cabinet: Cabinet) -> List<Part> fails Fault {
 fn hole(settings: Settings, kind: HoleKind, x: Int, y: Int) -> Hole {
   diameter: Mm = if kind is :cup { 35 } else { 5 }
   Hole { kind, x: Mm.units(x), y: Mm.units(y), diameter, depth: settings.hole_depth }
+}
+
+fn level_holes(settings: Settings, rows: [Int], levels: [Int]) -> List<Hole> {
+  rows.flat_map(x => levels.map(y => hole(settings, :pin, x, y)))
 }
 
 // Every grid line from well below the lowest cabinet to well above the tallest.
@@ -98,6 +105,22 @@ fn hinge_heights(settings: Settings, cabinet: Cabinet) -> List<Int> fails Fault 
   }
 
   heights
+}
+
+fn make_way(settings: Settings, asked: [Hole], edit hinges: List<Int>) {
+  for index in 0..hinges.size {
+    start = hinges[index]
+    is_outer = index == 0 or index == hinges.size - 1
+    if is_outer or not has_collision(settings, asked, [start]) { continue }
+    free = grid_lines(settings).map(y => y + 160).filter(y => {
+      (y - start).abs() <= 960
+        and y - hinges[index - 1] > 350
+        and hinges[index + 1] - y > 350
+        and not has_collision(settings, asked, [y])
+    })
+
+    hinges[index] = free.min_by(y => ((y - start).abs(), y)) else start
+  }
 }
 
 fn has_broken_edge(part: Part) -> Bool {

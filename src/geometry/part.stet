@@ -2,7 +2,7 @@
 pub module
 
 import bytes { Bytes }
-import ./job { Mm }
+import ./job { Mm, Settings }
 
 pub table HoleKind | diameter: Mm | noun: Str {
   pin              | 5            | "shelf-pin hole"
@@ -13,6 +13,10 @@ pub table HoleKind | diameter: Mm | noun: Str {
 // `x` is measured from a side's front edge or a door's hinged edge, and `y` from the part's bottom
 // edge. A hole carries its own size, so that a saved one outlasts a change to the table above.
 pub data Hole { kind: HoleKind, x: Mm, y: Mm, diameter: Mm, depth: Mm }
+
+pub fn Hole.new(kind: HoleKind, settings: Settings, x: Mm, y: Mm) -> Hole {
+  Hole { kind, x, y, diameter: kind.diameter, depth: settings.hole_depth }
+}
 
 pub table PartKind | label: Str   | is_left: Bool {
   left_side        | "left-side"  | true

@@ -170,6 +170,17 @@ test "an asked level is checked like any other pin holes" {
   expect verdict(Cabinet { ..bare, shelves_at: [300], depth: 79 }).starts_with("it's too shallow")
 }
 
+const fitted = Settings { fit: true }
+
+// Its hinges start at 80, 464 and 816.
+const wall = Cabinet { height: 900, depth: 320, shelves: [], overlay: 16, hinges: 3 }
+
+test "a hinge that can't make way is refused where it stands, with both holes named" {
+  cabinet = Cabinet { ..wall, shelves_at: each<List<Length>>([100], [800], [352, 416, 480, 544]) }
+  expect verdict(cabinet, fitted) == verdict(cabinet)
+  expect verdict(cabinet, fitted).contains("is closer than 5.0 mm to the shelf-pin hole")
+}
+
 test "a job is refused whole, with each cabinet that's at fault" {
   cabinets = Map.of_pairs<Name, Cabinet>([
     ("shallow", Cabinet { ..base, depth: 60 }),
@@ -201,6 +212,10 @@ fn fault_of(refusal: Refusal) -> Fault {
 }
 
 fn expect_as_model(settings: Settings, cabinet: Cabinet) {
+  for fit in [false, true] { expect_same_plan(Settings { ..settings, fit }, cabinet) }
+}
+
+fn expect_same_plan(settings: Settings, cabinet: Cabinet) {
   expected = model.plan(settings, cabinet) catch fault {
     expect plan_cabinet(settings, cabinet) fails refusal and fault_of(refusal) == fault
     return
@@ -249,5 +264,21 @@ test "so is each place of the grid, with pins or screws near the panels" {
       shelves: [ShelfRange { from: 10, to: 710 }],
       hinges: 0,
     })
+  }
+}
+
+// Counts grid lines from the bottom of the wall cabinet, between its outer hinges.
+type Line = Int where 4 <= it <= 24
+type Lines = List<Line> where it.size <= 6
+
+test "so is a cabinet whose inner hinges are crowded by asked levels and by each other" (
+  lines: Lines,
+  clearance: model.Gap,
+) {
+  shelves_at = lines.map(line => model.length(320 * line))
+  for hinges in 3..=9 {
+    cabinet = Cabinet { ..wall, hinges, shelves_at }
+    expect_as_model(Settings {}, cabinet)
+    expect_as_model(Settings { clearance: model.length(clearance) }, cabinet)
   }
 }

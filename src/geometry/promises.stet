@@ -115,7 +115,7 @@ pub spec fn has_hole(holes: [Hole], kind: HoleKind, x: Int, y: Int) -> Bool {
   }
 }
 
-// The height on the side of the hinge that has `index` others below it.
+// The height on the side, before any fitting, of the hinge that has `index` others below it.
 pub spec fn hinge_height(settings: Settings, cabinet: Cabinet, index: Int) -> Int {
   // It's the nearest midpoint to its even spacing, and the lower one in a tie.
   claim (result + 160 - settings.system_line.units) % 320 == 0
@@ -140,6 +140,64 @@ pub spec fn even_spacing(settings: Settings, cabinet: Cabinet, index: Int) -> In
   lowest * gaps(cabinet) + (highest - lowest) * index
 }
 
+// Where that hinge is bored.
+pub spec fn fitted_height(settings: Settings, cabinet: Cabinet, index: Int) -> Int {
+  start = hinge_height(settings, cabinet, index)
+  if not settings.fit or index <= 0 or index >= cabinet.hinges - 1 { return start }
+  below = fitted_height(settings, cabinet, index - 1)
+  made_way(settings, cabinet, below, start, hinge_height(settings, cabinet, index + 1))
+}
+
+// Where an inner hinge goes, between the two that are next to it.
+pub spec fn made_way(
+  settings: Settings,
+  cabinet: Cabinet,
+  below: Int,
+  start: Int,
+  above: Int,
+) -> Int {
+  if clears_asked(settings, cabinet, start) { return start }
+  if is_free(settings, cabinet, below, start - 320, above) { return start - 320 }
+  if is_free(settings, cabinet, below, start + 320, above) { return start + 320 }
+  if is_free(settings, cabinet, below, start - 640, above) { return start - 640 }
+  if is_free(settings, cabinet, below, start + 640, above) { return start + 640 }
+  if is_free(settings, cabinet, below, start - 960, above) { return start - 960 }
+  if is_free(settings, cabinet, below, start + 960, above) { return start + 960 }
+  start
+}
+
+pub spec fn is_free(
+  settings: Settings,
+  cabinet: Cabinet,
+  below: Int,
+  hinge: Int,
+  above: Int,
+) -> Bool {
+  below + 350 < hinge < above - 350 and clears_asked(settings, cabinet, hinge)
+}
+
+pub spec fn clears_asked(settings: Settings, cabinet: Cabinet, hinge: Int) -> Bool {
+  every y: Mm {
+    if is_asked(settings, cabinet, y) { not fouls(settings, cabinet, hinge, y.units) }
+  }
+}
+
+// A hinge at one height would have its cup or a screw too close to a level at the other.
+pub spec fn fouls(settings: Settings, cabinet: Cabinet, hinge: Int, level: Int) -> Bool {
+  to_front = settings.plate_setback.units - settings.setback.units
+  to_back = settings.plate_setback.units - (cabinet.depth.units - settings.setback.units)
+  is_near_pin(settings, 350, hinge - level, 0)
+    or is_near_pin(settings, 50, hinge - 160 - level, to_front)
+    or is_near_pin(settings, 50, hinge - 160 - level, to_back)
+    or is_near_pin(settings, 50, hinge + 160 - level, to_front)
+    or is_near_pin(settings, 50, hinge + 160 - level, to_back)
+}
+
+pub spec fn is_near_pin(settings: Settings, diameter: Int, rise: Int, run: Int) -> Bool {
+  reach = diameter + 50 + 2 * settings.clearance.units
+  4 * (rise * rise + run * run) < reach * reach
+}
+
 // Each door has a cup for each hinge, which is at that hinge's height once the door is hung.
 pub spec fn doors_have_their_cups(settings: Settings, cabinet: Cabinet, parts: [Part]) -> Bool {
   every door in parts {
@@ -154,11 +212,11 @@ pub spec fn is_cup_of(settings: Settings, cabinet: Cabinet, index: Int, hole: Ho
   hung = hole.y.units + settings.thickness.units - cabinet.overlay.units
   hole.kind is :cup
     and hole.x == settings.cup_inset
-    and hung == hinge_height(settings, cabinet, index)
+    and hung == fitted_height(settings, cabinet, index)
 }
 
 pub spec fn is_screw_of(settings: Settings, cabinet: Cabinet, index: Int, hole: Hole) -> Bool {
-  rise = hole.y.units - hinge_height(settings, cabinet, index)
+  rise = hole.y.units - fitted_height(settings, cabinet, index)
   hole.kind is :plate and hole.x == settings.plate_setback and (rise == 160 or rise == -160)
 }
 

@@ -1,0 +1,59 @@
+// What the setting `fit` does: it fits the shelf pins and the hinges around each other. Heights are
+// on the side. What's still in the way afterwards is refused in plan.stet.
+import ./clearance
+import ./job { Cabinet, Mm, Settings }
+import ./part { Hole, HoleKind }
+import ./promises
+
+// In the order that they're tried.
+const moves: [Mm; 6] = [-32, 32, -64, 64, -96, 96]
+
+// Returns the hinges' heights, once the inner ones have made way for the asked levels.
+pub fn moved_hinges(settings: Settings, cabinet: Cabinet, asked: [Mm], start: [Mm]) -> List<Mm> {
+  var hinges = copy start
+  if not settings.fit { return hinges }
+  for index in 1..start.size - 1 {
+    hinges[index] =
+      moved_hinge(settings, cabinet, asked, hinges[index - 1], start[index], start[index + 1])
+  }
+
+  hinges
+}
+
+fn moved_hinge(
+  settings: Settings,
+  cabinet: Cabinet,
+  asked: [Mm],
+  below: Mm,
+  hinge: Mm,
+  above: Mm,
+) -> Mm {
+  if clears(settings, cabinet, hinge, asked) { return hinge }
+  for move in moves {
+    y = hinge + move
+    has_room = y - below > HoleKind.cup.diameter and above - y > HoleKind.cup.diameter
+    if has_room and clears(settings, cabinet, y, asked) { return y }
+  }
+
+  hinge
+}
+
+fn clears(settings: Settings, cabinet: Cabinet, hinge: Mm, levels: [Mm]) -> Bool {
+  not levels.any(level => fouls(settings, cabinet, hinge, level))
+}
+
+// Whether the hinge's cup or either of its screws would be too close to a hole of the level.
+fn fouls(settings: Settings, cabinet: Cabinet, hinge: Mm, level: Mm) -> Bool {
+  claim result == promises.fouls(settings, cabinet, hinge.units, level.units)
+
+  holes = [
+    Hole(:cup, settings, settings.cup_inset, hinge),
+    Hole(:plate, settings, settings.plate_setback, hinge - 16),
+    Hole(:plate, settings, settings.plate_setback, hinge + 16),
+  ]
+  pins = [
+    Hole(:pin, settings, settings.setback, level),
+    Hole(:pin, settings, cabinet.depth - settings.setback, level),
+  ]
+  holes.any(hole => pins.any(pin => clearance.is_too_close(hole, 0, pin, settings.clearance)))
+}

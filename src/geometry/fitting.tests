@@ -1,0 +1,47 @@
+const fitted = Settings { fit: true }
+const wall = Cabinet { height: 900, depth: 320, shelves: [], overlay: 16, hinges: 3 }
+
+fn middle_hinge(asked: [Mm], settings: Settings = fitted) -> Mm {
+  moved_hinges(settings, wall, asked, [80, 464, 816])[1]
+}
+
+test "an inner hinge takes the shortest move that clears the asked levels, downward in a tie" {
+  expect middle_hinge([416, 512]) == 464
+  expect middle_hinge([480]) == 432
+  expect middle_hinge([448]) == 496
+  expect middle_hinge([448, 480]) == 400
+  expect middle_hinge([416, 448, 480]) == 528
+  expect middle_hinge([416, 448, 480, 512]) == 368
+  expect middle_hinge([352, 416, 448, 480, 512]) == 560
+}
+
+test "it stays if no move of up to 96 will do, or without the setting" {
+  expect middle_hinge([352, 416, 480, 544]) == 464
+  expect middle_hinge([448], Settings {}) == 464
+}
+
+test "its screws count as well as its cup, against the back row too" {
+  // At this clearance, a cup clears a level 48 away, but a screw doesn't clear one 32 above it.
+  wide = Settings { fit: true, clearance: 27.1 }
+  expect middle_hinge([512], Settings { ..wide, clearance: 27 }) == 464
+  expect middle_hinge([512], wide) == 432
+  expect middle_hinge([512], Settings { ..wide, plate_setback: 160 }) == 464
+  expect middle_hinge([512], Settings { ..wide, plate_setback: 283 }) == 432
+}
+
+test "the lowest and highest hinges never move, and nor does a single one" {
+  expect moved_hinges(fitted, wall, [96, 800], [80, 464, 816]) == [80, 464, 816]
+  expect moved_hinges(fitted, wall, [448], [464]) == [464]
+  expect moved_hinges(fitted, wall, [448], []).is_empty()
+}
+
+test "a hinge keeps its distance from the one below as it has moved, and the one above as it starts" {
+  // The second hinge goes up, and leaves no room for the third to come down.
+  expect moved_hinges(fitted, wall, [192, 320], [80, 208, 304, 816]) == [80, 240, 368, 816]
+
+  // The second hinge goes down, and makes room.
+  expect moved_hinges(fitted, wall, [224, 320], [80, 208, 304, 816]) == [80, 176, 272, 816]
+
+  // The second hinge can't count on the room that the third will leave.
+  expect moved_hinges(fitted, wall, [128, 224], [80, 144, 208, 816]) == [80, 144, 272, 816]
+}
