@@ -211,6 +211,66 @@ test "an overlay above the thickness is refused, unless a collision is named fir
   })
 }
 
+// Runs a command on a job that has `fit`. Its cabinets are 320 deep, with an overlay of 16.
+fn run_fitted(command: Str, cabinets: [(Str, Str)]) -> CommandResult {
+  members = cabinets.map(((name, fields)) => {
+    `"` + name + `": {"depth": 320, "overlay": 16, ` + fields + "}"
+  })
+
+  scenarios.write_file("fitted", with_fit(`{"cabinets": {` + members.join(", ") + "}}"))
+  run_command("{command} fitted")
+}
+
+test "with fit, a range makes way for a hinge, on both sides" with scenarios {
+  with_tool(() => {
+    cabinet = `"height": 900, "hinges": 3, "shelves": [{"from": 400, "to": 530}]`
+    expect run_fitted("preview", [("wall", cabinet)]) == printed("""
+      PART wall left-side 900.0 320.0
+      HOLE pin 37.0 416.0 5.0 13.0
+      HOLE pin 37.0 512.0 5.0 13.0
+      HOLE pin 283.0 416.0 5.0 13.0
+      HOLE pin 283.0 512.0 5.0 13.0
+      HOLE plate 37.0 64.0 5.0 13.0
+      HOLE plate 37.0 96.0 5.0 13.0
+      HOLE plate 37.0 448.0 5.0 13.0
+      HOLE plate 37.0 480.0 5.0 13.0
+      HOLE plate 37.0 800.0 5.0 13.0
+      HOLE plate 37.0 832.0 5.0 13.0
+      END 10
+      PART wall right-side 900.0 320.0
+      HOLE pin 37.0 416.0 5.0 13.0
+      HOLE pin 37.0 512.0 5.0 13.0
+      HOLE pin 283.0 416.0 5.0 13.0
+      HOLE pin 283.0 512.0 5.0 13.0
+      END 4
+      PART wall left-door 896.0 -
+      HOLE cup 22.5 78.0 35.0 13.0
+      HOLE cup 22.5 462.0 35.0 13.0
+      HOLE cup 22.5 814.0 35.0 13.0
+      END 3
+
+      """)
+  })
+}
+
+test "what can't be fitted is refused" with scenarios {
+  with_tool(() => {
+    command = "preview"
+    low_shelf =
+      `"height": 720, "hinges": 2, "shelves": [{"from": 0, "to": 720}], "shelves_at": [100]`
+    outcome = run_fitted(command, [("base", low_shelf)])
+    expect outcome.exit_code == 1 and outcome.stdout == ""
+    expect outcome.stderr.lines() == [
+      "boring: cabinet base is refused: the plate screw at x=37.0 y=96.0 on left-side is closer than 5.0 mm to the shelf-pin hole at x=37.0 y=96.0 on left-side",
+      "boring: cabinet base is refused: the hinge cup at x=22.5 y=78.0 on left-door is closer than 5.0 mm to the shelf-pin hole at x=37.0 y=96.0 on left-side",
+    ]
+
+    shelves = `[{"from": 150, "to": 300}, {"from": 440, "to": 490}]`
+    expect run_fitted(command, [("wall", `"height": 900, "hinges": 3, "shelves": ` + shelves)])
+      == failed_with(1, "cabinet wall is refused: the shelf range 440.0 to 490.0 has no level left")
+  })
+}
+
 test "a refused job prints no pattern" with scenarios {
   with_tool(() => {
     expect run_command("preview colliding") == CommandResult { exit_code: 1, stderr: collision }
@@ -445,6 +505,34 @@ test "an older release's job shows as it did, and is unchanged until a new field
       == printed("cabinet wall: shelves_at [] -> [540.0, 512.0]\n")
     expect save_study(with_fit(with_shelves_at(study, "[540, 512]"))) == "saved study revision 4\n"
     expect save_study(run_command("show study").stdout) == "study is unchanged from revision 4\n"
+  })
+}
+
+test "a diff names the new fields, and shows the holes that fitting changed" with scenarios {
+  with_tool(() => {
+    expect save_study(study) == "saved study revision 1\n"
+    expect save_study(with_fit(with_shelves_at(study, "[450]"))) == "saved study revision 2\n"
+    expect run_command("diff study 1 2") == printed("""
+      settings: fit false -> true
+      cabinet wall: shelves_at [] -> [450.0]
+        PART wall left-side 900.0 320.0
+      - HOLE pin 37.0 512.0 5.0 13.0
+      - HOLE pin 283.0 512.0 5.0 13.0
+      - HOLE plate 37.0 448.0 5.0 13.0
+      + HOLE pin 37.0 448.0 5.0 13.0
+      + HOLE pin 283.0 448.0 5.0 13.0
+      + HOLE plate 37.0 512.0 5.0 13.0
+        PART wall right-side 900.0 320.0
+      - HOLE pin 37.0 512.0 5.0 13.0
+      - HOLE pin 283.0 512.0 5.0 13.0
+      + HOLE pin 37.0 448.0 5.0 13.0
+      + HOLE pin 283.0 448.0 5.0 13.0
+        PART wall left-door 896.0 -
+      - HOLE cup 22.5 462.0 35.0 13.0
+      + HOLE cup 22.5 494.0 35.0 13.0
+
+      """)
+    expect run_command("show study 1") == printed(study_shown)
   })
 }
 

@@ -38,6 +38,24 @@ fn moved_hinge(
   hinge
 }
 
+// Returns the levels that remain, once the ranges have made way for the hinges and the panels.
+pub fn kept_levels(
+  settings: Settings,
+  cabinet: Cabinet,
+  asked: [Mm],
+  levels: [Mm],
+  hinges: [Mm],
+) -> List<Mm> {
+  if not settings.fit { return copy levels }
+  levels.filter(level => asked.has(level) or not is_blocked(settings, cabinet, hinges, level))
+}
+
+fn is_blocked(settings: Settings, cabinet: Cabinet, hinges: [Mm], level: Mm) -> Bool {
+  pin = Hole(:pin, settings, settings.setback, level)
+  pin.panel_reached(cabinet.height, settings.thickness) is not none
+    or hinges.any(hinge => fouls(settings, cabinet, hinge, level))
+}
+
 fn clears(settings: Settings, cabinet: Cabinet, hinge: Mm, levels: [Mm]) -> Bool {
   not levels.any(level => fouls(settings, cabinet, hinge, level))
 }

@@ -45,3 +45,14 @@ test "a hinge keeps its distance from the one below as it has moved, and the one
   // The second hinge can't count on the room that the third will leave.
   expect moved_hinges(fitted, wall, [128, 224], [80, 144, 208, 816]) == [80, 144, 272, 816]
 }
+
+test "a level is left out if it touches a panel, and not if it's a tenth clear" {
+  levels: List<Mm> = [20.5, 20.6, 879.4, 879.5]
+  expect kept_levels(fitted, wall, [], levels, []) == [20.6, 879.4]
+  expect kept_levels(Settings {}, wall, [], levels, []) == levels
+}
+
+test "a level is left out if only its back hole is too close to a screw" {
+  wide = Settings { fit: true, clearance: 27.1, plate_setback: 283 }
+  expect kept_levels(wide, wall, [], [384, 416, 448, 480, 512, 544], [464]) == [384, 544]
+}

@@ -25,6 +25,9 @@ pub spec fn is_grounded(settings: Settings, cabinet: Cabinet, refusal: Refusal) 
       and overlay == cabinet.overlay
       and thickness == settings.thickness
       and overlay > thickness
+    :range_emptied(range) => settings.fit
+      and cabinet.shelves.has(range)
+      and not promises.has_level(settings, cabinet, range)
   }
 }
 

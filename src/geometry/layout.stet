@@ -23,7 +23,8 @@ pub fn lay_out(settings: Settings, cabinet: Cabinet) -> List<Part> fails Refusal
   asked = asked_levels(settings, cabinet)
   levels = level_heights(settings, cabinet, asked)
   hinges = fitting.moved_hinges(settings, cabinet, asked, hinge_heights(settings, cabinet))
-  pins = pin_holes(settings, cabinet, levels)
+  kept = fitting.kept_levels(settings, cabinet, asked, levels, hinges)
+  pins = pin_holes(settings, cabinet, kept)
   left = if cabinet.hinged is :left | :both { hinges[..] } else { [] }
   right = if cabinet.hinged is :right | :both { hinges[..] } else { [] }
 

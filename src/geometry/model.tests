@@ -13,15 +13,23 @@ pub type Fault =
   | off_edge
   | under_panel(PartKind, Hole, Panel)
   | tall_door
+  | range_emptied(ShelfRange)
 
 pub fn plan(settings: Settings, cabinet: Cabinet) -> List<Part> fails Fault {
   rows = [settings.setback.units, cabinet.depth.units - settings.setback.units]
   asked = cabinet.shelves_at.map(shelf => nearest_line(settings, shelf.units))
-  pin_heights = Set.of(shelf_lines(settings, cabinet) + asked).keys().sorted()
+  var pin_heights = Set.of(shelf_lines(settings, cabinet) + asked).keys().sorted()
   if not pin_heights.is_empty() and rows[0] + 25 >= rows[1] - 25 { fail Fault.rows_meet }
   var hinges = hinge_heights(settings, cabinet)
   if settings.fit {
     make_way(settings, level_holes(settings, rows, asked), edit hinges)
+    pin_heights.retain(y => {
+      is_between_panels = settings.thickness.units < y - 25
+        and y + 25 < cabinet.height.units - settings.thickness.units
+      asked.has(y)
+        or (is_between_panels
+          and not has_collision(settings, level_holes(settings, rows, [y]), hinges))
+    })
   }
 
   // A door covers the opening between the top and bottom panels, and the overlay at each end.
@@ -56,6 +64,12 @@ pub fn plan(settings: Settings, cabinet: Cabinet) -> List<Part> fails Fault {
   if (sides + doors).any(has_broken_edge) { fail Fault.off_edge }
   for side in sides { check_panels(settings, side) }
   if doors.any(door => door.height > cabinet.height) { fail Fault.tall_door }
+  for range in cabinet.shelves {
+    if pin_heights.count(y => range.from.units <= y <= range.to.units) == 0 {
+      fail Fault.range_emptied(range)
+    }
+  }
+
   sides + doors
 }
 

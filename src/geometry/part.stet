@@ -35,6 +35,11 @@ pub data Part {
 
 pub Part is Bytes
 
+// Whether it has a pin hole at one of these heights, or between them.
+pub fn Part.has_pin(self, from: Mm, to: Mm) -> Bool {
+  @holes.any(hole => hole.kind is :pin and from <= hole.y <= to)
+}
+
 // Whether the whole of the hole is inside the part's edges.
 pub fn Part.holds(self, hole: Hole) -> Bool {
   fits_between(hole.y, hole.diameter, @height) and fits_between(hole.x, hole.diameter, @width)
@@ -48,10 +53,10 @@ fn fits_between(centre: Mm, diameter: Mm, far_edge: Mm?) -> Bool {
 // The panels that join a cabinet's sides.
 pub type Panel = bottom | top
 
-// Returns the panel that the edge of a hole in this side reaches, or the bottom one if it's both.
-pub fn Part.panel_reached(self, hole: Hole, thickness: Mm) -> Panel? {
-  if (hole.y - thickness) * 2 <= hole.diameter { return :bottom }
-  if (@height - thickness - hole.y) * 2 <= hole.diameter { return :top }
+// Returns the panel that the edge of this hole in a side reaches, or the bottom one if it's both.
+pub fn Hole.panel_reached(self, side_height: Mm, thickness: Mm) -> Panel? {
+  if (@y - thickness) * 2 <= @diameter { return :bottom }
+  if (side_height - thickness - @y) * 2 <= @diameter { return :top }
   none
 }
 

@@ -73,6 +73,11 @@ fn plan_cabinet(settings: Settings, cabinet: Cabinet) -> List<Part> fails Refusa
     fail Refusal.overlay_too_large(cabinet.overlay, settings.thickness)
   }
 
+  if cabinet.shelves.first_where(range => not parts[0].has_pin(range.from, range.to))
+      is some(range) {
+    fail Refusal.range_emptied(range)
+  }
+
   proof spacing.holes_are_apart(settings, cabinet, parts)
   parts
 }
@@ -106,7 +111,7 @@ fn check_panels(parts: [Part], thickness: Length) fails Refusal {
   for part in parts {
     if part.kind is :left_door | :right_door { continue }
     for hole in part.holes {
-      if part.panel_reached(hole, thickness) is some(panel) {
+      if hole.panel_reached(part.height, thickness) is some(panel) {
         fail Refusal.under_panel(part.kind, hole, panel)
       }
     }

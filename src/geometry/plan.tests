@@ -181,6 +181,40 @@ test "a hinge that can't make way is refused where it stands, with both holes na
   expect verdict(cabinet, fitted).contains("is closer than 5.0 mm to the shelf-pin hole")
 }
 
+// Its middle hinge is in the way of both levels of the first, and the top panel in that of the
+// second.
+const behind_hinge = ShelfRange { from: 440, to: 490 }
+const under_top = ShelfRange { from: 880, to: 900 }
+
+test "the first range typed that has lost every level is refused, and an asked level saves it" {
+  cabinet = Cabinet { ..wall, shelves: [ShelfRange { from: 0, to: 900 }, under_top, behind_hinge] }
+  expect verdict(cabinet, fitted) == "the shelf range 880.0 to 900.0 has no level left"
+  expect verdict(Cabinet { ..wall, shelves: [behind_hinge, under_top] }, fitted)
+    == "the shelf range 440.0 to 490.0 has no level left"
+  expect verdict(Cabinet { ..wall, shelves: [behind_hinge], shelves_at: [480] }, fitted)
+    == "accepted"
+}
+
+test "an asked level isn't left out for a panel or a hinge, even inside a range" {
+  cabinet = Cabinet { ..wall, shelves: [ShelfRange { from: 0, to: 900 }] }
+  expect verdict(cabinet, fitted) == "accepted"
+  expect verdict(Cabinet { ..cabinet, shelves_at: [896] }, fitted)
+    == "the shelf-pin hole at x=37.0 y=896.0 on left-side would run into the top panel"
+  expect verdict(Cabinet { ..cabinet, shelves_at: [96] }, fitted)
+    == verdict(Cabinet { ..wall, shelves_at: [96] })
+}
+
+test "faults of ranges, rows and crowding come before fitting, and an emptied range comes last" {
+  cabinet = Cabinet { ..wall, shelves: [behind_hinge] }
+  expect verdict(Cabinet { ..cabinet, height: 480 }, fitted).ends_with("runs past the top")
+  expect verdict(Cabinet { ..cabinet, depth: 79 }, fitted).starts_with("it's too shallow")
+  expect verdict(Cabinet { ..cabinet, hinges: 20 }, fitted).starts_with("it's too short")
+  expect verdict(Cabinet { ..cabinet, shelves_at: [96] }, fitted).contains("is closer than")
+  expect verdict(cabinet, Settings { ..fitted, cup_inset: 17.5 }).ends_with("the part's edge")
+  expect verdict(Cabinet { ..cabinet, shelves_at: [896] }, fitted).ends_with("the top panel")
+  expect verdict(Cabinet { ..cabinet, overlay: 19 }, fitted).starts_with("the overlay")
+}
+
 test "a job is refused whole, with each cabinet that's at fault" {
   cabinets = Map.of_pairs<Name, Cabinet>([
     ("shallow", Cabinet { ..base, depth: 60 }),
@@ -208,6 +242,7 @@ fn fault_of(refusal: Refusal) -> Fault {
     :too_close(_, _) => :too_close
     :under_panel(side, hole, panel) => :under_panel(side, hole, panel)
     :overlay_too_large(_, _) => :tall_door
+    :range_emptied(range) => :range_emptied(range)
   }
 }
 
@@ -277,7 +312,7 @@ test "so is a cabinet whose inner hinges are crowded by asked levels and by each
 ) {
   shelves_at = lines.map(line => model.length(320 * line))
   for hinges in 3..=9 {
-    cabinet = Cabinet { ..wall, hinges, shelves_at }
+    cabinet = Cabinet { ..wall, shelves: [ShelfRange { from: 0, to: 900 }], hinges, shelves_at }
     expect_as_model(Settings {}, cabinet)
     expect_as_model(Settings { clearance: model.length(clearance) }, cabinet)
   }

@@ -2,7 +2,7 @@
 // tenths of a millimetre, and call nothing that they judge.
 import ./clearance { Collision }
 import ./grid { is_in_range, is_on_grid }
-import ./job { Cabinet, Mm, Settings }
+import ./job { Cabinet, Mm, Settings, ShelfRange }
 import ./part { Hole, HoleKind, Part, PartKind }
 
 // All that's promised of a cabinet's parts.
@@ -11,6 +11,7 @@ pub spec fn is_sound(settings: Settings, cabinet: Cabinet, parts: [Part]) -> Boo
     and sizes_are_the_jobs(settings, cabinet, parts)
     and pins_are_on_grid(settings, cabinet, parts)
     and no_pin_is_missing(settings, cabinet, parts)
+    and (every range in cabinet.shelves { has_level(settings, cabinet, range) })
     and doors_have_their_cups(settings, cabinet, parts)
     and cups_meet_plates(settings, parts)
     and no_hole_is_stray(settings, cabinet, parts)
@@ -73,7 +74,24 @@ pub spec fn is_asked(settings: Settings, cabinet: Cabinet, y: Mm) -> Bool {
 // The job calls for four pin holes at this height.
 pub spec fn is_level(settings: Settings, cabinet: Cabinet, y: Mm) -> Bool {
   is_asked(settings, cabinet, y)
-    or (is_on_grid(settings.system_line, y) and is_in_range(cabinet.shelves, y))
+    or (is_on_grid(settings.system_line, y)
+      and is_in_range(cabinet.shelves, y)
+      and not (settings.fit and is_blocked(settings, cabinet, y)))
+}
+
+// A panel or a hinge is in the way of a level at this height.
+pub spec fn is_blocked(settings: Settings, cabinet: Cabinet, y: Mm) -> Bool {
+  y.units - 25 <= settings.thickness.units
+    or y.units + 25 >= cabinet.height.units - settings.thickness.units
+    or any index in 0..cabinet.hinges {
+      fouls(settings, cabinet, fitted_height(settings, cabinet, index), y.units)
+    }
+}
+
+pub spec fn has_level(settings: Settings, cabinet: Cabinet, range: ShelfRange) -> Bool {
+  any y: Mm {
+    range.from <= y <= range.to and is_level(settings, cabinet, y)
+  }
 }
 
 // Each pin hole is in one of the two rows, on the grid and at one of the job's levels.

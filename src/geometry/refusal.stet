@@ -14,6 +14,7 @@ pub type Refusal =
   | too_close(List<Collision>, clearance: Mm)
   | under_panel(PartKind, Hole, Panel)
   | overlay_too_large(overlay: Mm, thickness: Mm)
+  | range_emptied(ShelfRange)
 
 // Returns a line for each fault.
 pub fn Refusal.reasons(self) -> List<Text> {
@@ -30,6 +31,7 @@ pub fn Refusal.reasons(self) -> List<Text> {
     :overlay_too_large(overlay, thickness) => [
       "the overlay {overlay} is more than the thickness {thickness}",
     ]
+    :range_emptied(range) => ["the shelf range {range.from} to {range.to} has no level left"]
   }
 }
 
