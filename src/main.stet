@@ -17,6 +17,7 @@ data Options {
 
 type Command =
   | preview(file: cli.File)  // print a job file's patterns, and save nothing
+  | explain(file: cli.File)  // say what a job file's patterns move or leave out, and save nothing
   | save(job: Name, file: cli.File)  // save a job file as the job's next revision
   | print(job: Name, revision: Number?)  // print a revision's patterns, by default the latest's
   | show(job: Name, revision: Number?)  // print a revision as a job file, to edit and save again
@@ -96,6 +97,7 @@ fn run(options: Options) -> Text fails Failure {
   data: Path = options.data?.path() else "jobs"
   match options.command {
     :preview(file) => listing.patterns(plan_file(file))
+    :explain(file) => listing.explanation(plan_file(file))
     :save(name, file) => save(data, name, file)
     :print(name, number) => listing.revision(name, load(data, name, number))
     :show(name, number) => load(data, name, number).plan.job.file_text()

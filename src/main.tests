@@ -255,7 +255,7 @@ test "with fit, a range makes way for a hinge, on both sides" with scenarios {
 
 test "what can't be fitted is refused" with scenarios {
   with_tool(() => {
-    command = "preview"
+    command = each("preview", "explain")
     low_shelf =
       `"height": 720, "hinges": 2, "shelves": [{"from": 0, "to": 720}], "shelves_at": [100]`
     outcome = run_fitted(command, [("base", low_shelf)])
@@ -268,6 +268,63 @@ test "what can't be fitted is refused" with scenarios {
     shelves = `[{"from": 150, "to": 300}, {"from": 440, "to": 490}]`
     expect run_fitted(command, [("wall", `"height": 900, "hinges": 3, "shelves": ` + shelves)])
       == failed_with(1, "cabinet wall is refused: the shelf range 440.0 to 490.0 has no level left")
+  })
+}
+
+test "explain tells each cabinet's shelves, hinges and lost levels" with scenarios {
+  with_tool(() => {
+    cabinets: List<(Str, Str)> = [
+      (
+        "wall",
+        `"height": 900, "hinges": 3, "shelves": [{"from": 0, "to": 900}], "shelves_at": [450]`,
+      ),
+      (
+        "plain",
+        `"height": 720, "hinges": 2, "shelves": [{"from": 150, "to": 570}], "shelves_at": [320]`,
+      ),
+      ("tie", `"height": 900, "hinges": 3, "shelves": [], "shelves_at": [480, 464]`),
+      (
+        "pantry",
+        `"height": 2100, "hinges": 4, "hinged": "both", `
+          + `"shelves": [{"from": 600, "to": 800}, {"from": 700, "to": 1400}], `
+          + `"shelves_at": [672, 704, 736, 768, 1376, 1344, 1312]`,
+      ),
+    ]
+    expect run_fitted("explain", cabinets) == printed("""
+      wall: shelf 450.0 is bored at 448.0
+      wall: hinge 2 moved from 464.0 to 496.0
+      wall: left out 0.0, 64.0, 96.0, 480.0, 512.0, 800.0, 832.0, 896.0
+      tie: shelf 464.0 is bored at 448.0
+      tie: hinge 2 moved from 464.0 to 400.0
+      pantry: hinge 2 moved from 720.0 to 624.0
+      pantry: hinge 3 moved from 1360.0 to 1424.0
+      pantry: left out 608.0, 640.0
+
+      """)
+  })
+}
+
+test "without fit, explain tells only of shelves, as typed, and it saves nothing" with scenarios {
+  with_kitchen(() => {
+    before = journal_contents()
+    expect run_command("explain wall") == printed("")
+    scenarios.write_file("asked", with_shelves_at(wall, "[230, 192, 150.5, 230]"))
+    expect run_command("explain asked") == printed("""
+      wall: shelf 230.0 is bored at 224.0
+      wall: shelf 150.5 is bored at 160.0
+      wall: shelf 230.0 is bored at 224.0
+
+      """)
+    expect journal_contents() == before
+  })
+}
+
+test "explain fails just as preview does" with scenarios {
+  with_tool(() => {
+    scenarios.write_file("typo", with_shelves_at(wall, "[200.25]"))
+    file = each("colliding", "absent", "typo")
+    expect run_command("explain {file}") == run_command("preview {file}")
+    expect run_command("explain {file}").exit_code != 0
   })
 }
 

@@ -2,6 +2,7 @@
 pub module
 
 import time
+import geometry/adjustments
 import geometry/part { Hole, Part }
 import geometry/plan { Plan }
 import storage/history { Revision }
@@ -32,6 +33,27 @@ pub fn part_line(cabinet: Str, part: Part) -> Text {
 
 pub fn hole_line(hole: Hole) -> Text {
   "HOLE {hole.kind.name} {hole.x} {hole.y} {hole.diameter} {hole.depth}"
+}
+
+// Returns what was moved or left out, for a job that has just been planned.
+pub fn explanation(plan: Plan) -> Text {
+  var text = ""
+  for name, parts in plan.parts {
+    made = adjustments.of(plan.job.settings, plan.job.cabinets[name], parts)
+    for shelf in made.shelves {
+      text.add("{name}: shelf {shelf.from} is bored at {shelf.to}\n")
+    }
+
+    for (number, hinge) in made.hinges {
+      text.add("{name}: hinge {number} moved from {hinge.from} to {hinge.to}\n")
+    }
+
+    if not made.left_out.is_empty() {
+      text.add("{name}: left out {made.left_out.map(y => "{y}").join(", ")}\n")
+    }
+  }
+
+  text
 }
 
 // Returns a revision's line in the job's history.

@@ -98,7 +98,7 @@ fn hinge_heights(settings: Settings, cabinet: Cabinet) -> List<Mm> fails Refusal
   heights
 }
 
-fn hinge_height(settings: Settings, cabinet: Cabinet, index: Size) -> Mm {
+pub fn hinge_height(settings: Settings, cabinet: Cabinet, index: Size) -> Mm {
   require index < cabinet.hinges
   claim result.units == promises.hinge_height(settings, cabinet, index)
 

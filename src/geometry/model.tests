@@ -73,6 +73,33 @@ pub fn plan(settings: Settings, cabinet: Cabinet) -> List<Part> fails Fault {
   sides + doors
 }
 
+// What `explain` tells of an accepted cabinet, before its name is put on each line.
+pub fn explain(settings: Settings, cabinet: Cabinet) -> List<Text> fails Fault {
+  var lines = List<Text>()
+  for shelf in cabinet.shelves_at {
+    line = Mm.units(nearest_line(settings, shelf.units))
+    if line != shelf { lines.push("shelf {shelf} is bored at {line}") }
+  }
+
+  // A hinge is midway between its two screws.
+  holes = plan(settings, cabinet)[if cabinet.hinged is :right { 1 } else { 0 }].holes
+  screws = holes.filter(bored => bored.kind is :plate)
+  for index, start in hinge_heights(settings, cabinet) {
+    end = screws[2 * index].y + 16
+    if end.units != start {
+      lines.push("hinge {index + 1} moved from {Mm.units(start)} to {end}")
+    }
+  }
+
+  pins = holes.filter(bored => bored.kind is :pin).map(pin => pin.y.units)
+  lost = shelf_lines(settings, cabinet).filter(y => not pins.has(y))
+  if lost.size > 0 {
+    lines.push("left out " + lost.map(y => "{Mm.units(y)}").join(", "))
+  }
+
+  lines
+}
+
 fn hole(settings: Settings, kind: HoleKind, x: Int, y: Int) -> Hole {
   diameter: Mm = if kind is :cup { 35 } else { 5 }
   Hole { kind, x: Mm.units(x), y: Mm.units(y), diameter, depth: settings.hole_depth }
