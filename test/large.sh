@@ -1,6 +1,6 @@
 #!/bin/sh
 # Runs each command on a job with many cabinets, on one with many revisions, and on the tallest
-# cabinet that a job file can hold.
+# cabinet that a job file can hold, with and without fit.
 set -eu
 
 # Prints a job of $1 pantries of depth $2.
@@ -50,5 +50,26 @@ cat > tall.json <<END
 END
 code=0
 "$PROGRAM" save tower tall.json 2> refusal || code=$?
+[ "$code" = 1 ]
+expect_count 900 'is closer than' refusal
+
+# With fit, each pantry's shelf moves its middle hinge, and its one range loses 8 levels.
+pantries 5000 560 | sed -e '1s/^{/{"settings": {"fit": true}, /' \
+  -e 's/\[{"from": 300.*\]/[{"from": 0, "to": 2100}], "shelves_at": [1030]/' > fitted.json
+"$PROGRAM" explain fitted.json > explained
+expect_count 5000 'hinge 2 moved from 1040.0 to 1072.0$' explained
+expect_count 5000 'left out 0.0, 64.0, 96.0, 1056.0, 1088.0, 2016.0, 2048.0, 2080.0$' explained
+"$PROGRAM" save hotel fitted.json
+"$PROGRAM" print hotel 3 > printed
+expect_count $((5000 * 4 * 58)) '^HOLE pin' printed
+
+# A shelf is asked for at every tenth of a millimetre, so none of the 150 hinges has anywhere to go.
+every_tenth=$(seq 500 99600 | sed 's/.$/.&/' | paste -sd, -)
+cat > tall.json <<END
+{"settings": {"fit": true}, "cabinets": {"tall": {"height": 10000, "depth": 10000, "overlay": 16,
+  "hinges": 150, "hinged": "both", "shelves": [], "shelves_at": [$every_tenth]}}}
+END
+code=0
+"$PROGRAM" explain tall.json 2> refusal || code=$?
 [ "$code" = 1 ]
 expect_count 900 'is closer than' refusal
