@@ -39,7 +39,7 @@ pub fn lay_out(settings: Settings, cabinet: Cabinet) -> List<Part> fails Refusal
 
 // Returns the levels that `shelves_at` asks for, each once, from the bottom up.
 fn asked_levels(settings: Settings, cabinet: Cabinet) -> List<Mm> {
-  claim every y: Mm { result.has(y) == promises.is_asked(settings, cabinet, y) }
+  claim promises.are_asked(settings, cabinet, result)
 
   rising(cabinet.shelves_at.map(y => grid.nearest_line(settings.system_line, y)))
 }
@@ -55,11 +55,26 @@ fn rising(take heights: List<Mm>) -> List<Mm> {
 
 // Returns the asked levels and those of the shelf ranges, each once, from the bottom up.
 fn level_heights(settings: Settings, cabinet: Cabinet, asked: [Mm]) -> List<Mm> fails Refusal {
+  proved require promises.are_asked(settings, cabinet, asked)
+  claim if succeeds {
+    every y: Mm { result.has(y) == promises.is_entered(settings, cabinet, y) }
+  }
+
+  claim if succeeds {
+    grounds.do_ranges_fit(settings, cabinet) and not grounds.do_rows_meet(settings, cabinet)
+  }
+
+  claim if fails refusal { grounds.is_grounded(settings, cabinet, refusal) }
+
   for range in cabinet.shelves {
     if range.to > cabinet.height { fail Refusal.range_above_top(range) }
     if grid.heights_in(settings.system_line, [range]).is_empty() {
       fail Refusal.range_misses_grid(range)
     }
+  }
+
+  prove every shelf in cabinet.shelves_at {
+    asked.has(grid.nearest_line(settings.system_line, shelf))
   }
 
   levels = rising(grid.heights_in(settings.system_line, cabinet.shelves) + asked)
@@ -70,7 +85,11 @@ fn level_heights(settings: Settings, cabinet: Cabinet, asked: [Mm]) -> List<Mm> 
 
 // Returns a side's front row, and then its back row.
 fn pin_holes(settings: Settings, cabinet: Cabinet, levels: [Mm]) -> List<Hole> {
-  claim every pin in result { pin.kind is :pin }
+  proved require every y: Mm { levels.has(y) == promises.is_level(settings, cabinet, y) }
+  claim promises.has_both_rows(settings, cabinet, result)
+  claim every pin in result {
+    pin.kind is :pin and promises.is_in_row(settings, cabinet, pin)
+  }
 
   front: Mm = settings.setback
   back = cabinet.depth - settings.setback
@@ -84,6 +103,9 @@ fn hinge_heights(settings: Settings, cabinet: Cabinet) -> List<Mm> fails Refusal
     result.size == cabinet.hinges
       and every index, y in result { y.units == promises.hinge_height(settings, cabinet, index) }
   }
+
+  claim succeeds == not grounds.do_cups_meet(settings, cabinet)
+  claim if fails refusal { refusal is :hinges_crowded }
 
   var heights = List<Mm>()
   for index in 0..cabinet.hinges {

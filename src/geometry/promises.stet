@@ -71,11 +71,20 @@ pub spec fn is_asked(settings: Settings, cabinet: Cabinet, y: Mm) -> Bool {
     and any shelf in cabinet.shelves_at { shelf.units - 160 <= y.units < shelf.units + 160 }
 }
 
+pub spec fn are_asked(settings: Settings, cabinet: Cabinet, levels: [Mm]) -> Bool {
+  every y: Mm { levels.has(y) == is_asked(settings, cabinet, y) }
+}
+
+// It's a level until the ranges make way.
+pub spec fn is_entered(settings: Settings, cabinet: Cabinet, y: Mm) -> Bool {
+  is_asked(settings, cabinet, y)
+    or (is_on_grid(settings.system_line, y) and is_in_range(cabinet.shelves, y))
+}
+
 // The job calls for four pin holes at this height.
 pub spec fn is_level(settings: Settings, cabinet: Cabinet, y: Mm) -> Bool {
   is_asked(settings, cabinet, y)
-    or (is_on_grid(settings.system_line, y)
-      and is_in_range(cabinet.shelves, y)
+    or (is_entered(settings, cabinet, y)
       and not (settings.fit and is_blocked(settings, cabinet, y)))
 }
 
@@ -160,10 +169,17 @@ pub spec fn even_spacing(settings: Settings, cabinet: Cabinet, index: Int) -> In
 
 // Where that hinge is bored.
 pub spec fn fitted_height(settings: Settings, cabinet: Cabinet, index: Int) -> Int {
+  claim (result + 160 - settings.system_line.units) % 320 == 0
+
   start = hinge_height(settings, cabinet, index)
   if not settings.fit or index <= 0 or index >= cabinet.hinges - 1 { return start }
   below = fitted_height(settings, cabinet, index - 1)
   made_way(settings, cabinet, below, start, hinge_height(settings, cabinet, index + 1))
+}
+
+pub spec fn are_fitted(settings: Settings, cabinet: Cabinet, hinges: [Mm]) -> Bool {
+  hinges.size == cabinet.hinges
+    and every index, y in hinges { y.units == fitted_height(settings, cabinet, index) }
 }
 
 // Where an inner hinge goes, between the two that are next to it.

@@ -2,7 +2,7 @@
 import ./grounds
 import ./job { Cabinet, Settings }
 import ./part { Hole, Part }
-import ./promises { hinge_height, is_bored_to_size, is_called_for, overlap }
+import ./promises { fitted_height, hinge_height, is_bored_to_size, is_called_for, overlap }
 
 pub proof fn holes_are_apart(settings: Settings, cabinet: Cabinet, parts: [Part]) {
   require grounds.has_room(settings, cabinet)
@@ -31,7 +31,7 @@ proof fn pair_is_apart(settings: Settings, cabinet: Cabinet, part: Part, one: Ho
   if one.kind is :cup {
     prove every low in 0..cabinet.hinges {
       every high in low + 1..cabinet.hinges {
-        hinge_height(settings, cabinet, low) + 350 < hinge_height(settings, cabinet, high)
+        fitted_height(settings, cabinet, low) + 350 < fitted_height(settings, cabinet, high)
       }
     } by {
       cups_rise(settings, cabinet, low, high)
@@ -47,7 +47,15 @@ proof fn pair_is_apart(settings: Settings, cabinet: Cabinet, part: Part, one: Ho
 
 proof fn cups_rise(settings: Settings, cabinet: Cabinet, low: Int, high: Int) {
   require not grounds.do_cups_meet(settings, cabinet), 0 <= low < high < cabinet.hinges
-  claim hinge_height(settings, cabinet, low) + 350 < hinge_height(settings, cabinet, high)
+  claim fitted_height(settings, cabinet, low) + 350 < fitted_height(settings, cabinet, high)
 
+  neighbours_rise(settings, cabinet, high)
   if low < high - 1 { cups_rise(settings, cabinet, low, high - 1) }
+}
+
+// A hinge only moves to where it's clear of the one below, and of where the one above starts.
+proof fn neighbours_rise(settings: Settings, cabinet: Cabinet, index: Int) {
+  require not grounds.do_cups_meet(settings, cabinet), 0 < index < cabinet.hinges
+  claim fitted_height(settings, cabinet, index - 1) + 350 < hinge_height(settings, cabinet, index)
+  claim fitted_height(settings, cabinet, index - 1) + 350 < fitted_height(settings, cabinet, index)
 }
