@@ -6,6 +6,7 @@ import ./clearance
 import ./grounds
 import ./job { Cabinet, Job, Length, Name, Settings }
 import ./layout
+import ./levels
 import ./part { Part }
 import ./promises
 import ./refusal { Refusal }
@@ -79,6 +80,7 @@ fn plan_cabinet(settings: Settings, cabinet: Cabinet) -> List<Part> fails Refusa
   }
 
   proof spacing.holes_are_apart(settings, cabinet, parts)
+  proof levels.shelves_are_kept(settings, cabinet, parts)
   parts
 }
 

@@ -12,6 +12,9 @@ pub spec fn is_sound(settings: Settings, cabinet: Cabinet, parts: [Part]) -> Boo
     and pins_are_on_grid(settings, cabinet, parts)
     and no_pin_is_missing(settings, cabinet, parts)
     and (every range in cabinet.shelves { has_level(settings, cabinet, range) })
+    and bores_asked_shelves(cabinet, parts)
+    and levels_are_whole(settings, cabinet, parts)
+    and loses_only_blocked_levels(settings, cabinet, parts)
     and doors_have_their_cups(settings, cabinet, parts)
     and cups_meet_plates(settings, parts)
     and no_hole_is_stray(settings, cabinet, parts)
@@ -140,6 +143,66 @@ pub spec fn has_hole(holes: [Hole], kind: HoleKind, x: Int, y: Int) -> Bool {
   any hole in holes {
     hole.kind == kind and hole.x.units == x and hole.y.units == y
   }
+}
+
+// These three say what fitting must never do. They look at the holes, and not at its rules.
+pub spec fn bores_asked_shelves(cabinet: Cabinet, parts: [Part]) -> Bool {
+  parts.size >= 2 and every shelf in cabinet.shelves_at {
+    any pin in parts[0].holes { pin.kind is :pin and -160 <= pin.y.units - shelf.units < 160 }
+  }
+}
+
+pub spec fn levels_are_whole(settings: Settings, cabinet: Cabinet, parts: [Part]) -> Bool {
+  every part in parts {
+    every pin in part.holes {
+      if pin.kind is :pin { has_four_holes(settings, cabinet, parts, pin.y) }
+    }
+  }
+}
+
+pub spec fn loses_only_blocked_levels(settings: Settings, cabinet: Cabinet, parts: [Part]) -> Bool {
+  every y: Mm {
+    if is_on_grid(settings.system_line, y) and is_in_range(cabinet.shelves, y) {
+      is_between_panels = settings.thickness.units + 25
+        < y.units
+        < cabinet.height.units - settings.thickness.units - 25
+      has_four_holes(settings, cabinet, parts, y)
+        or (settings.fit
+          and (not is_between_panels or is_hinge_in_way(settings, cabinet, parts, y)))
+    }
+  }
+}
+
+pub spec fn has_four_holes(settings: Settings, cabinet: Cabinet, parts: [Part], y: Mm) -> Bool {
+  parts.size >= 2 and every side in 0..2 {
+    has_hole(parts[side].holes, :pin, settings.setback.units, y.units)
+      and has_hole(parts[side].holes, :pin, cabinet.depth.units - settings.setback.units, y.units)
+  }
+}
+
+// One of these parts has a cup or a screw that would collide with a level at this height.
+pub spec fn is_hinge_in_way(settings: Settings, cabinet: Cabinet, parts: [Part], y: Mm) -> Bool {
+  any part in parts {
+    any hole in part.holes {
+      any side in parts {
+        is_side(side.kind) and is_in_way(settings, cabinet, part, hole, side, y)
+      }
+    }
+  }
+}
+
+pub spec fn is_in_way(
+  settings: Settings,
+  cabinet: Cabinet,
+  part: Part,
+  hole: Hole,
+  side: Part,
+  y: Mm,
+) -> Bool {
+  front = Hole { kind: :pin, x: settings.setback, y, diameter: 5, depth: settings.hole_depth }
+  back = Hole { ..front, x: cabinet.depth - settings.setback }
+  collide(part, hole, side, front, settings.clearance)
+    or collide(part, hole, side, back, settings.clearance)
 }
 
 // The height on the side, before any fitting, of the hinge that has `index` others below it.
