@@ -69,6 +69,7 @@ pub fn kept_levels(
   proved require promises.are_fitted(settings, cabinet, hinges)
   proved require every y: Mm { levels.has(y) == promises.is_entered(settings, cabinet, y) }
   claim every y: Mm { result.has(y) == promises.is_level(settings, cabinet, y) }
+  claim if promises.rise_by(levels, 0) { promises.rise_by(result, 0) }
 
   if not settings.fit { return copy levels }
   levels.filter(level => is_kept(settings, cabinet, asked, hinges, level))

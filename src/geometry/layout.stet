@@ -6,6 +6,7 @@ import ./job { Cabinet, Length, Mm, Settings, ShelfRange }
 import ./part { Hole, HoleKind, Part, PartKind }
 import ./promises
 import ./refusal { Refusal }
+import ./spacing
 
 // Returns the cabinet's two sides, and then its doors.
 pub fn lay_out(settings: Settings, cabinet: Cabinet) -> List<Part> fails Refusal {
@@ -17,6 +18,7 @@ pub fn lay_out(settings: Settings, cabinet: Cabinet) -> List<Part> fails Refusal
   claim if succeeds { promises.cups_meet_plates(settings, result) }
   claim if succeeds { promises.no_hole_is_stray(settings, cabinet, result) }
   claim if succeeds { promises.none_goes_through(settings, result) }
+  claim if succeeds { promises.are_in_order(result) }
   claim if succeeds { grounds.has_room(settings, cabinet) }
   claim if fails refusal { grounds.is_grounded(settings, cabinet, refusal) }
 
@@ -25,6 +27,7 @@ pub fn lay_out(settings: Settings, cabinet: Cabinet) -> List<Part> fails Refusal
   hinges = fitting.moved_hinges(settings, cabinet, asked, hinge_heights(settings, cabinet))
   kept = fitting.kept_levels(settings, cabinet, asked, levels, hinges)
   pins = pin_holes(settings, cabinet, kept)
+  proof spacing.hinges_rise(settings, cabinet, hinges)
   left = if cabinet.hinged is :left | :both { hinges[..] } else { [] }
   right = if cabinet.hinged is :right | :both { hinges[..] } else { [] }
 
@@ -47,6 +50,7 @@ fn asked_levels(settings: Settings, cabinet: Cabinet) -> List<Mm> {
 // Sorts the heights, and drops the repeats.
 fn rising(take heights: List<Mm>) -> List<Mm> {
   claim every y: Mm { result.has(y) == (old heights).has(y) }
+  claim promises.rise_by(result, 0)
 
   heights.sort()
   heights.dedup()
@@ -64,6 +68,7 @@ fn level_heights(settings: Settings, cabinet: Cabinet, asked: [Mm]) -> List<Mm> 
     grounds.do_ranges_fit(settings, cabinet) and not grounds.do_rows_meet(settings, cabinet)
   }
 
+  claim if succeeds { promises.rise_by(result, 0) }
   claim if fails refusal { grounds.is_grounded(settings, cabinet, refusal) }
 
   for range in cabinet.shelves {
@@ -86,7 +91,9 @@ fn level_heights(settings: Settings, cabinet: Cabinet, asked: [Mm]) -> List<Mm> 
 // Returns a side's front row, and then its back row.
 fn pin_holes(settings: Settings, cabinet: Cabinet, levels: [Mm]) -> List<Hole> {
   proved require every y: Mm { levels.has(y) == promises.is_level(settings, cabinet, y) }
-  claim promises.has_both_rows(settings, cabinet, result)
+  proved require promises.rise_by(levels, 0)
+  proved require levels.size == 0 or settings.setback.units * 2 < cabinet.depth.units
+  claim promises.has_both_rows(settings, cabinet, result) and promises.is_in_order(result)
   claim every pin in result {
     pin.kind is :pin and promises.is_in_row(settings, cabinet, pin)
   }
@@ -136,12 +143,24 @@ fn evenly_spaced(settings: Settings, cabinet: Cabinet, index: Size) -> Mm {
 }
 
 fn side(kind: PartKind, settings: Settings, cabinet: Cabinet, pins: [Hole], hinges: [Mm]) -> Part {
+  proved require promises.is_in_order(pins), every pin in pins { pin.kind is :pin }
+  proved require promises.rise_by(hinges, 350)
+  claim promises.is_in_order(result.holes)
   claim every pin in pins { result.holes.has(pin) }
   claim every bored in result.holes { pins.has(bored) or bored.kind is :plate }
   claim every y in hinges { promises.has_plate(settings, result.holes, y.units) }
 
   var holes = copy pins
-  for y in hinges {
+  for at, y in hinges {
+    invariant promises.is_in_order(holes)
+    invariant every bored in holes {
+      bored.kind is :pin
+        or (bored.kind is :plate
+          and bored.x == settings.plate_setback
+          and at > 0
+          and bored.y.units <= hinges[at - 1].units + 160)
+    }
+
     holes.push(Hole(:plate, settings, settings.plate_setback, y - 16))
     holes.push(Hole(:plate, settings, settings.plate_setback, y + 16))
   }
@@ -150,6 +169,7 @@ fn side(kind: PartKind, settings: Settings, cabinet: Cabinet, pins: [Hole], hing
 }
 
 fn door(kind: PartKind, settings: Settings, cabinet: Cabinet, hinges: [Mm]) -> Part {
+  claim if promises.rise_by(hinges, 350) { promises.is_in_order(result.holes) }
   claim every cup in result.holes { hinges.has(result.bottom + cup.y) }
 
   bottom = settings.thickness - cabinet.overlay

@@ -24,6 +24,7 @@ pub spec fn is_sound(settings: Settings, cabinet: Cabinet, parts: [Part]) -> Boo
     and no_door_overhangs(cabinet, parts)
     and none_goes_through(settings, parts)
     and no_holes_merge(parts)
+    and are_in_order(parts)
 }
 
 pub spec fn is_side(kind: PartKind) -> Bool { kind is :left_side | :right_side }
@@ -41,6 +42,27 @@ pub spec fn has_its_parts(cabinet: Cabinet, parts: [Part]) -> Bool {
     parts.count(part => part.kind == kind)
       == if is_side(kind) or has_door(cabinet, kind) { 1 } else { 0 }
   }
+}
+
+// The parts are in the order of their kinds, and so are each one's holes. None is listed twice.
+pub spec fn are_in_order(parts: [Part]) -> Bool {
+  parts.strictly_sorted((one, other) => Int(one.kind) < Int(other.kind))
+    and every part in parts { is_in_order(part.holes) }
+}
+
+pub spec fn is_in_order(holes: [Hole]) -> Bool {
+  holes.strictly_sorted((one, other) => comes_before(one, other))
+}
+
+// Holes of one kind go from front to back, and then from the bottom up.
+pub spec fn comes_before(one: Hole, other: Hole) -> Bool {
+  if one.kind != other.kind { return Int(one.kind) < Int(other.kind) }
+  if one.x != other.x { one.x < other.x } else { one.y < other.y }
+}
+
+// Each height is more than `gap` above those before it.
+pub spec fn rise_by(heights: [Mm], gap: Int) -> Bool {
+  heights.strictly_sorted((low, high) => low.units + gap < high.units)
 }
 
 // The terms below read sizes from the parts and their holes. This ties each of those to the job.

@@ -1,6 +1,6 @@
 // The proof that the rules for placing and refusing holes never let one run into another.
 import ./grounds
-import ./job { Cabinet, Settings }
+import ./job { Cabinet, Mm, Settings }
 import ./part { Hole, Part }
 import ./promises { fitted_height, hinge_height, is_bored_to_size, is_called_for, overlap }
 
@@ -42,6 +42,18 @@ proof fn pair_is_apart(settings: Settings, cabinet: Cabinet, part: Part, one: Ho
     prove one == other
       or (one.y.units - other.y.units).abs() >= one.diameter.units
       or (one.x.units - other.x.units).abs() >= one.diameter.units
+  }
+}
+
+pub proof fn hinges_rise(settings: Settings, cabinet: Cabinet, hinges: [Mm]) {
+  require not grounds.do_cups_meet(settings, cabinet),
+    promises.are_fitted(settings, cabinet, hinges)
+  claim promises.rise_by(hinges, 350)
+
+  prove every low in 0..hinges.size {
+    every high in low + 1..hinges.size { hinges[low].units + 350 < hinges[high].units }
+  } by {
+    cups_rise(settings, cabinet, low, high)
   }
 }
 
