@@ -5,7 +5,7 @@ import ./part { Part }
 import ./promises { fitted_height, fouls, is_hinge_in_way, is_in_way, is_side }
 
 // What `lay_out` promises, as far as these proofs need it.
-spec fn is_laid_out(settings: Settings, cabinet: Cabinet, parts: [Part]) -> Bool {
+pub spec fn is_laid_out(settings: Settings, cabinet: Cabinet, parts: [Part]) -> Bool {
   promises.has_its_parts(cabinet, parts)
     and promises.sizes_are_the_jobs(settings, cabinet, parts)
     and promises.pins_are_on_grid(settings, cabinet, parts)
@@ -37,7 +37,13 @@ pub proof fn shelves_are_kept(settings: Settings, cabinet: Cabinet, parts: [Part
 }
 
 // A hinge that fouls a level has a real cup or screw that's in its way.
-proof fn hinge_is_in_way(settings: Settings, cabinet: Cabinet, parts: [Part], index: Int, y: Mm) {
+pub proof fn hinge_is_in_way(
+  settings: Settings,
+  cabinet: Cabinet,
+  parts: [Part],
+  index: Int,
+  y: Mm,
+) {
   require is_laid_out(settings, cabinet, parts), 0 <= index < cabinet.hinges
   require fouls(settings, cabinet, fitted_height(settings, cabinet, index), y.units)
   claim is_hinge_in_way(settings, cabinet, parts, y)

@@ -7,6 +7,7 @@ import ./grounds
 import ./job { Cabinet, Job, Length, Name, Settings }
 import ./layout
 import ./levels
+import ./needless_fit
 import ./part { Part }
 import ./promises
 import ./refusal { Refusal }
@@ -82,6 +83,24 @@ fn plan_cabinet(settings: Settings, cabinet: Cabinet) -> List<Part> fails Refusa
   proof spacing.holes_are_apart(settings, cabinet, parts)
   proof levels.shelves_are_kept(settings, cabinet, parts)
   parts
+}
+
+// A cabinet that's accepted without `fit` is accepted with it, and has the same parts.
+pub proof fn fit_keeps_what_was_accepted(settings: Settings, fitted: Settings, cabinet: Cabinet) {
+  require not settings.fit, fitted == Settings { ..settings, fit: true }
+  claim if plan_cabinet(settings, cabinet) returns parts { plan_cabinet(fitted, cabinet) == parts }
+
+  if plan_cabinet(settings, cabinet) returns parts {
+    needless_fit.stays_sound(settings, fitted, cabinet, parts)
+    prove grounds.has_room(fitted, cabinet)
+    prove every refusal: Refusal { not grounds.is_grounded(fitted, cabinet, refusal) } by {
+      needless_fit.has_no_grounds(fitted, cabinet, parts, refusal)
+    }
+
+    if plan_cabinet(fitted, cabinet) returns same {
+      needless_fit.is_unique(fitted, cabinet, same, parts)
+    }
+  }
 }
 
 fn check_edges(parts: [Part]) fails Refusal {
