@@ -35,7 +35,7 @@ test "the lowest and highest hinges never move, and nor does a single one" {
   expect moved_hinges(fitted, wall, [448], []).is_empty()
 }
 
-test "a hinge keeps its distance from the one below as it has moved, and the one above as it starts" {
+test "a hinge keeps clear of the one below as it has moved, and of the one above as it starts" {
   // The second hinge goes up, and leaves no room for the third to come down.
   expect moved_hinges(fitted, wall, [192, 320], [80, 208, 304, 816]) == [80, 240, 368, 816]
 

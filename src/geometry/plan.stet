@@ -75,10 +75,8 @@ fn plan_cabinet(settings: Settings, cabinet: Cabinet) -> List<Part> fails Refusa
     fail Refusal.overlay_too_large(cabinet.overlay, settings.thickness)
   }
 
-  if cabinet.shelves.first_where(range => not parts[0].has_pin(range.from, range.to))
-      is some(range) {
-    fail Refusal.range_emptied(range)
-  }
+  emptied = cabinet.shelves.first_where(range => not parts[0].has_pin(range.from, range.to))
+  if emptied is some(range) { fail Refusal.range_emptied(range) }
 
   proof spacing.holes_are_apart(settings, cabinet, parts)
   proof levels.shelves_are_kept(settings, cabinet, parts)
