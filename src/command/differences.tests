@@ -80,11 +80,26 @@ test "a cabinet that comes or goes is shown with all of its parts" {
 
 // There are few names, so that two sketches often have a cabinet in common.
 type Slot = a | b
-type Edit = taller | deeper | more_shelves | more_overlay | no_door | right_hung | two_doors
-type Sketch { cabinets: List<(Slot, List<Edit>)>, has_shallow_holes: Bool, has_moved_grid: Bool }
+
+type Edit =
+  | taller
+  | deeper
+  | more_shelves
+  | asked_shelf
+  | more_overlay
+  | no_door
+  | right_hung
+  | two_doors
+
+type Sketch {
+  cabinets: List<(Slot, List<Edit>)>,
+  has_shallow_holes: Bool,
+  has_moved_grid: Bool,
+  fit: Bool,
+}
 
 fn Sketch.plan(self) -> Plan {
-  var cabinets = Map<Name, Cabinet>(), settings = Settings {}
+  var cabinets = Map<Name, Cabinet>(), settings = Settings { fit: @fit }
   if @has_shallow_holes { settings.hole_depth = 10 }
   if @has_moved_grid { settings.system_line = 9.5 }
   for (slot, edits) in @cabinets {
@@ -94,6 +109,7 @@ fn Sketch.plan(self) -> Plan {
         :taller => cabinet.height = 900
         :deeper => cabinet.depth = 600
         :more_shelves => cabinet.shelves.push(ShelfRange { from: 200, to: 340 })
+        :asked_shelf => cabinet.shelves_at.push(430)
         :more_overlay => cabinet.overlay = 17
         :no_door => cabinet.hinges = 0
         :right_hung => cabinet.hinged = :right
@@ -156,4 +172,5 @@ test "so does a diff between any two shops' settings" (first: model.Sketch, seco
   before = plan_for(first, first.settings())
   expect_just_the_changes(before, plan_for(first, second.settings()))
   expect_just_the_changes(before, plan_for(second, first.settings()))
+  expect_just_the_changes(before, plan_for(first, Settings { ..second.settings(), fit: true }))
 }
