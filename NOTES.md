@@ -40,9 +40,9 @@ None.
 - A cabinet is refused if a shelf range runs past its top or has no grid line in it, if its two pin
   rows would touch or cross, or if two of its cups would. That's judged before any fitting.
 - A level is the four pin holes at one grid height: front and back, on both sides. Each entry of
-  `shelves_at` asks for one at the nearest grid line, or the lower in a tie, in a shelf range or not.
-  Its holes are checked like any other pin holes, so one that's past an end of the side breaks its
-  edge. No hole is listed twice.
+  `shelves_at` asks for one at the nearest grid line, or the lower in a tie, in a shelf range or
+  not. Its holes are checked like any other pin holes, so one that's past an end of the side breaks
+  its edge. No hole is listed twice.
 - With `fit`, the inner hinges make way first, from the bottom up. One whose cup or screws are too
   close to an asked level moves by 32, 64 or 96, on every door, with its plates. It takes the
   shortest move, downward in a tie, that clears all asked levels and leaves it more than 35 from the

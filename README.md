@@ -2,13 +2,15 @@
 
 `boring` plans the 32 mm system holes for a job of cabinets: shelf-pin rows and plate screws in the
 sides, and hinge cups in the doors. It refuses a cup or a screw that's too close to a shelf-pin
-hole, a hole under the top or bottom panel, and a door that's taller than its cabinet. It keeps
-every change to a job as a numbered revision.
+hole, a hole under the top or bottom panel, and a door that's taller than its cabinet. It can fit
+the pins and the hinges around each other, and it keeps every change to a job as a numbered
+revision.
 
 ## Running it
 Build it with `stet build -o tmp/boring`, and put it on your PATH. Then:
 
     boring preview examples/kitchen.json        # print the patterns, and save nothing
+    boring explain examples/kitchen.json        # say what's moved or left out, and save nothing
     boring save kitchen examples/kitchen.json   # saved kitchen revision 1
     boring show kitchen | sed 's/420/450/' > tmp/changed.json
     boring save kitchen tmp/changed.json        # saved kitchen revision 2
@@ -23,6 +25,8 @@ mistake in the command or the job file, and 3 for trouble with the disk or a dam
 If a job's journal is damaged, restore the whole of its folder, NAME.job, from a backup. If it has
 only lost its end, you can instead remove revisions.end and last-saved from that folder, and go on
 with the revisions that are left. The lost numbers are then used again.
+
+A release from before `fit` can't read a job that this one has added a revision to.
 
 The refusal of a hinge that's too close names both holes:
 
@@ -39,6 +43,7 @@ most one decimal place. A job's or a cabinet's name has only letters, digits, `-
 | `overlay` | how far a door reaches past the opening, at the top and at the bottom: at most the `thickness` |
 | `hinges` | how many each door has, or 0 for no door |
 | `hinged` | `left` (the default), `right`, or `both` for a pair of doors |
+| `shelves_at` | a list of heights that the client wants shelves at, empty by default |
 
 | Setting | Default | Is |
 |-|-:|-|
@@ -50,6 +55,19 @@ most one decimal place. A job's or a cabinet's name has only letters, digits, `-
 | `hinge_offset` | 80 | from a side's ends to the outer hinges, before they're moved to the grid |
 | `cup_inset` | 22.5 | from a door's hinged edge to a cup's centre |
 | `plate_setback` | 37 | from a side's front edge to the plate screws |
+| `fit` | `false` | whether to fit the pins and the hinges around each other |
+
+## Fitting
+A *level* is the four pin holes at one grid height. Each entry of `shelves_at` gets one at the
+nearest grid line, and that's never left out. With `"fit": true`, an inner hinge that's too close to
+such an *asked* level moves by up to 96 mm. Then the shelf ranges leave out each level that a hinge
+or a panel is in the way of. [NOTES.md](NOTES.md) has the exact rules. A hinge that's still too
+close is refused, and so is a range that has no level left. `boring explain FILE` says what was
+done, with heights on the side and hinges numbered from the bottom:
+
+    wall: shelf 450.0 is bored at 448.0
+    wall: hinge 2 moved from 464.0 to 496.0
+    wall: left out 480.0, 512.0
 
 ## The machine's line format
 
@@ -66,11 +84,15 @@ designer changed, and marks with `-` and `+` the PART and HOLE lines that only o
 For every job that the planner accepts, whatever its settings:
 - Each cabinet has two sides and just the doors that it asks for. Their sizes, how high a door
   hangs, and each hole's diameter and depth are those that the job gives.
-- Every pin hole is on the 32 mm grid from the system line, at the setback and in a shelf range.
-  Both sides have both rows, with no hole missing.
+- Every pin hole is on the 32 mm grid from the system line, at the setback, and in a shelf range or
+  at an asked level. Every asked level is bored, and every level has all four holes.
+- A range loses a level only with `fit`, and only if it would reach a panel or be too close to a cup
+  or a screw that's bored. Each range keeps at least one.
 - Each door has one cup for each hinge, at the cup inset. With the door hung, the cup is at the
-  midpoint of the grid that's nearest to its even spacing, with a plate screw 16 mm above and below
-  it on that side. There are no other holes.
+  midpoint of the grid that's nearest to its even spacing, or with `fit`, where NOTES.md's rule
+  moves it from there. It has a plate screw 16 mm above and below it on that side.
+- There are no other holes, and each is listed once, in order.
+- A cabinet that's accepted without `fit` is accepted with it, and has the same patterns.
 - No cup or plate screw is closer to a pin hole on its side than the clearance, measured as
   [NOTES.md](NOTES.md) says.
 - No hole reaches an edge of its part, goes through it or cuts into a different hole. A door's far
@@ -84,8 +106,8 @@ For every job that it refuses:
 - It names a cabinet, and each fault that it names is one that the cabinet really has. So a sound
   job is never refused.
 - If that cabinet has room for its shelves and hinges, the refusal names every cup and screw that's
-  too close, each with its nearest pin hole, whatever else is wrong. The job calls for both holes of
-  each pair that's named, and they do collide.
+  too close after any fitting, each with its nearest pin hole, whatever else is wrong. The job calls
+  for both holes of each pair that's named, and they do collide.
 
 For revisions:
 - A save writes at most one record, which decodes as the new plan under the number after the last
@@ -102,9 +124,10 @@ don't rule out a panic. The limits on a length, a name and the hole depth are ch
 as a job is read. A saved revision isn't checked against the rules again when it's printed.
 
 ## What's only tested
-- That the planner doesn't panic, which of several faults it reports, which of several holes under
-  a panel it names, and that it lists each hole once and in order. A slow model checks these, and
-  all of the geometry above, with every setting.
+- That the planner doesn't panic, which of several faults it reports, and which of several holes
+  under a panel or ranges with no level it names. A slow model checks these, and all of the geometry
+  above, with every setting.
+- What `explain` prints, which the model checks too.
 - That a refusal lists every cabinet at fault, and prints all that the check of the clearance found.
 - That revisions read back the same, with no gap in their numbers, after a kill, a power cut or a
   disk error at each step of a save, and when several commands run at once.
@@ -112,7 +135,7 @@ as a job is read. A saved revision isn't checked against the rules again when it
   that has lost a file, and leaves it as it is. If the refusal says to remove files, the job can go
   on once they're removed.
 - That a revision from an older planner prints, shows and compares as it was planned, even if it
-  would now be refused.
+  would now be refused, and that `fit` and `shelves_at` don't make an old job a new revision.
 - Reading job files, the wording of refusals and the printed lines.
 - That a diff names each field that changed, and has exactly the lines by which two printed
   revisions differ.
