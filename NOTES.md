@@ -1,13 +1,17 @@
 # Notes
 
 ## Open questions about the spec
-None.
+- May a cabinet be no thicker than `hole_depth`? The ticket lets a cabinet have any thickness, and
+  keeps the job's hole sizes, so 13 mm holes would go through a 12 mm board. Rule 3 forbids that, so
+  such a cabinet is refused if it has any hole. To use that board, the designer has to lower
+  `hole_depth` for the whole job. Should a cabinet have its own hole depth too?
 
 ## Rules that must always hold
 1. Every shelf-pin hole is on the 32 mm grid from the system line, in whole tenths of a millimetre.
 2. No hinge cup or plate screw is closer to a shelf-pin hole than the clearance. A job that breaks
    this, after any fitting, is refused, and the refusal names both holes, even if the cabinet also
-   has a hole at an edge or under a panel, too large an overlay or a range with no level left.
+   has a hole at an edge or under a panel, too large an overlay, a range with no level left or too
+   thin a board.
 3. The machine is never told to spoil a part, by a hole that runs off its edge, through it or into
    another hole.
 4. A door's cups line up with the plates on its side.
@@ -22,6 +26,8 @@ None.
 11. In an accepted job, every asked level is bored, every level has all four holes, and a range
     loses only levels that a hinge or a panel is in the way of.
 12. A job that's accepted without `fit` has the same patterns with it.
+13. A cabinet's own thickness changes nothing in any other cabinet.
+14. A cabinet whose own thickness equals the job's has the same patterns as one that gives none.
 
 ## Other rules
 - The clearance is between the holes' edges, and a gap of exactly the clearance is accepted.
@@ -29,6 +35,9 @@ None.
   arm runs back from the cup across the row, so a shelf at that height would foul it.
 - A plate screw may not go into a pin hole. To have shelves on both sides of a middle hinge, a
   cabinet has several shelf ranges, or the job has `fit`.
+- A cabinet's thickness is its own `thickness` if it gives one, and otherwise the job's. That sets
+  its doors' height, where their cups are, where its panels lie and its largest overlay. The grid,
+  the hinges' heights on the side and the sizes of the holes come from the job's settings.
 - The overlay is measured from the opening: it's how far the door covers the top and bottom panels.
   It sets the door's height and where the cups are on it, but not how far they are from its hinged
   edge, which is a setting.
@@ -52,23 +61,29 @@ None.
   close to a cup or a screw, or would reach a panel. An asked level is never left out, and counts as
   a level of each range that it's in. A range that has lost every level is refused, and the first
   one typed is named.
-- The bottom panel covers a side from 0 to the thickness, and the top panel from the height less the
-  thickness to the height. A cabinet is refused if the edge of a pin hole or a plate screw reaches
-  either, even just touching it. The refusal names the first such hole in the order of printing, and
-  the bottom panel if it reaches both.
-- A cabinet that has a door is refused if its overlay is more than the thickness. With 0 hinges, any
-  overlay is accepted.
+- The bottom panel covers a side from 0 to the cabinet's thickness, and the top panel from the
+  height less that thickness to the height. A cabinet is refused if the edge of a pin hole or a
+  plate screw reaches either, even just touching it. The refusal names the first such hole in the
+  order of printing, and the bottom panel if it reaches both.
+- A cabinet that has a door is refused if its overlay is more than its thickness, and the refusal
+  gives that figure. With 0 hinges, any overlay is accepted.
+- A cabinet that has a hole is refused unless its thickness is more than `hole_depth`. With no
+  holes, it may be as thin as it likes. The job's own `thickness` has to be more than `hole_depth`,
+  even if no cabinet uses it.
 - One refused cabinet refuses the whole job. The refusal lists every such cabinet, with one kind of
   fault each. A bad shelf range, or rows or cups that touch, come first, since there's then no
   pattern. The rest are judged on the holes that remain after any fitting: all of the cups and
   screws that are too close, each with the nearest pin hole, then a broken edge, a hole under a
-  panel, the overlay, and last a range with no level left.
+  panel, the overlay, a range with no level left, and last a board that's too thin for its holes.
 - `explain` takes the cabinets in the order of printing. Each has a line for every entry of
   `shelves_at` that's off the grid, in the order typed, even a repeated one and even without `fit`.
   Then it has one for each hinge that moved, and one of the levels left out, rising, each once.
 - `fit` and `shelves_at` are saved as typed, so a new order or a repeat in `shelves_at` is a change.
   `diff` names each after its owner's other fields. `show` writes each last, and only when it isn't
   the default.
+- A cabinet's `thickness` is saved as typed, so adding, changing or removing it is a change, even if
+  it equals the job's. `diff` names it after `shelves_at`, as `unset` in a revision that lacks it.
+  `show` writes it at the very end of its cabinet, and only if it was given. It can't be `null`.
 - Saving a job that's the same as its latest revision adds no revision, so a save is safe to repeat.
   The order of the cabinets in the file doesn't count as a change. A newer planner's holes do.
 - A revision keeps the patterns that were planned for it, and prints those even if the planner changes.
