@@ -72,7 +72,7 @@ fn setting_fields(settings: Settings) -> List<Field> {
 }
 
 fn cabinet_fields(cabinet: Cabinet) -> List<Field> {
-  Cabinet { height, depth, shelves, overlay, hinges, hinged, shelves_at } = cabinet
+  Cabinet { height, depth, shelves, overlay, hinges, hinged, shelves_at, thickness } = cabinet
   ranges = shelves.map(range => "{range.from} to {range.to}").join(", ")
   [
     field("height", height),
@@ -82,6 +82,7 @@ fn cabinet_fields(cabinet: Cabinet) -> List<Field> {
     field("hinges", hinges),
     field("hinged", hinged.name),
     field("shelves_at", "[{shelves_at.map(y => "{y}").join(", ")}]"),
+    field("thickness", thickness.map(own => "{own}") else "unset"),
   ]
 }
 

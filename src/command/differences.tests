@@ -60,10 +60,20 @@ test "each field that changes is shown under its own name, with its own values" 
     (": 2,", ": 0,", "cabinet a: hinges 2 -> 0"),
     ("left", "both", "cabinet a: hinged left -> both"),
     ("[]", "[430, 330]", "cabinet a: shelves_at [] -> [430.0, 330.0]"),
+    ("[]", `[], "thickness": 22`, "cabinet a: thickness unset -> 22.0"),
   )
   before = plan.plan_job(job.parse(entered))
   after = plan.plan_job(job.parse(entered.replace(was, now)))
   expect between(before, after).lines().filter(line => line.contains(" -> ")) == [shown]
+}
+
+test "a cabinet's thickness is named after its other fields, even if it moves no hole" {
+  open = Cabinet { ..base, hinges: 0, thickness: 18 }
+  before = plan_of([("a", open)])
+  expect between(before, plan_of([("a", Cabinet { ..open, thickness: none })]))
+    == "cabinet a: thickness 18.0 -> unset\n"
+  expect between(before, plan_of([("a", Cabinet { ..open, shelves_at: [320], thickness: 16.5 })]))
+    == "cabinet a: shelves_at [] -> [320.0]\ncabinet a: thickness 18.0 -> 16.5\n"
 }
 
 test "a cabinet that comes or goes is shown with all of its parts" {

@@ -21,7 +21,7 @@ pub data Settings {
   system_line: Length = 32,    // above a side's bottom edge
   setback: Length = 37,        // of the pin rows, from a side's front and back edges
   clearance: Length = 5,       // between the edges of a hinge's hole and a pin hole
-  thickness: Length = 18,      // of every panel and door
+  thickness: Length = 18,      // of the panels and doors, unless a cabinet has its own
   hole_depth: Length = 13,     // of every hole
   hinge_offset: Length = 80,   // of the outer hinges, from a side's ends
   cup_inset: Length = 22.5,    // of a cup's centre, from the door's hinged edge
@@ -43,7 +43,11 @@ pub data Cabinet {
   hinges: Size,     // on each door. With 0, the cabinet is open.
   hinged: Hinged = :left,
   shelves_at: List<Length> = [],  // where the client asked for shelves, as typed
+  thickness: Length? = none,      // of its panels and doors, in place of the job's
 }
+
+// Like any other length, a thickness can't be null.
+pub Cabinet is Json { null_is_none = false }
 
 pub data Job { settings: Settings = Settings {}, cabinets: Map<Name, Cabinet> }
 

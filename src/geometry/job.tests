@@ -69,6 +69,23 @@ test "fit is true or false, and is written last, only if it's true" {
     .starts_with("settings.fit: ")
 }
 
+test "a cabinet's own thickness is a length, and leaves the job's as it is" {
+  job = parse(job_file(base + `, "thickness": 25.5`))
+  expect job.cabinets["base"].thickness == 25.5 and job.settings == Settings {}
+  expect parse(job_file()).cabinets["base"].thickness is none
+  expect complaint(job_file(base + `, "thickness": ` + each("-1", "10000.1")))
+    == "cabinets.base.thickness: must be 0 to 10000"
+  expect complaint(job_file(base + `, "thickness": ` + each("18.25", "null", `"unset"`)))
+    .starts_with("cabinets.base.thickness: ")
+}
+
+test "it's written last, even if it's the job's" {
+  expect shown(job_file(`"thickness": 18, ` + base))
+    .ends_with(`"hinged":"left","thickness":18.0}}}`)
+  expect shown(job_file(`"thickness": 25, "shelves_at": [450], ` + base))
+    .ends_with(`"hinged":"left","shelves_at":[450.0],"thickness":25.0}}}`)
+}
+
 test "a job that's written reads back" (settings: Settings, cabinet: Cabinet) {
   job = Job { settings, cabinets: Map.of_pairs([("base", cabinet)]) }
   expect parse(job.file_text()) == job
