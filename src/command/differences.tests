@@ -97,6 +97,7 @@ type Edit =
   | more_shelves
   | asked_shelf
   | more_overlay
+  | own_thickness
   | no_door
   | right_hung
   | two_doors
@@ -121,6 +122,7 @@ fn Sketch.plan(self) -> Plan {
         :more_shelves => cabinet.shelves.push(ShelfRange { from: 200, to: 340 })
         :asked_shelf => cabinet.shelves_at.push(430)
         :more_overlay => cabinet.overlay = 17
+        :own_thickness => cabinet.thickness = 25
         :no_door => cabinet.hinges = 0
         :right_hung => cabinet.hinged = :right
         :two_doors => cabinet.hinged = :both

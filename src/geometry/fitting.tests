@@ -52,6 +52,12 @@ test "a level is left out if it touches a panel, and not if it's a tenth clear" 
   expect kept_levels(Settings {}, wall, [], levels, []) == levels
 }
 
+test "the panels have the cabinet's own thickness, if it gives one" {
+  levels: List<Mm> = [18.5, 18.6, 27.5, 27.6, 872.4, 872.5, 881.4, 881.5]
+  expect kept_levels(fitted, Cabinet { ..wall, thickness: 25 }, [], levels, []) == [27.6, 872.4]
+  expect kept_levels(fitted, Cabinet { ..wall, thickness: 16 }, [], levels, []) == levels[1..7]
+}
+
 test "a level is left out if only its back hole is too close to a screw" {
   wide = Settings { fit: true, clearance: 27.1, plate_setback: 283 }
   expect kept_levels(wide, wall, [], [384, 416, 448, 480, 512, 544], [464]) == [384, 544]

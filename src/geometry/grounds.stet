@@ -20,14 +20,17 @@ pub spec fn is_grounded(settings: Settings, cabinet: Cabinet, refusal: Refusal) 
       and every found in collisions { is_real(settings, cabinet, found) }
     :under_panel(kind, hole, panel) => promises.is_side(kind)
       and is_wanted(settings, cabinet, kind, hole)
-      and is_lowest_reached(cabinet.height, settings.thickness, hole, panel)
+      and is_lowest_reached(cabinet.height, promises.thickness_of(settings, cabinet), hole, panel)
     :overlay_too_large(overlay, thickness) => cabinet.hinges > 0
       and overlay == cabinet.overlay
-      and thickness == settings.thickness
+      and thickness == promises.thickness_of(settings, cabinet)
       and overlay > thickness
     :range_emptied(range) => settings.fit
       and cabinet.shelves.has(range)
       and not promises.has_level(settings, cabinet, range)
+    :goes_through(kind, hole, thickness) => is_wanted(settings, cabinet, kind, hole)
+      and thickness == promises.thickness_of(settings, cabinet)
+      and hole.depth >= thickness
   }
 }
 

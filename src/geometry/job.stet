@@ -49,6 +49,9 @@ pub data Cabinet {
 // Like any other length, a thickness can't be null.
 pub Cabinet is Json { null_is_none = false }
 
+// Returns the thickness of its panels and doors.
+pub fn Cabinet.board(self, settings: Settings) -> Length { @thickness else settings.thickness }
+
 pub data Job { settings: Settings = Settings {}, cabinets: Map<Name, Cabinet> }
 
 pub Job is Json

@@ -17,7 +17,6 @@ pub fn lay_out(settings: Settings, cabinet: Cabinet) -> List<Part> fails Refusal
   claim if succeeds { promises.doors_have_their_cups(settings, cabinet, result) }
   claim if succeeds { promises.cups_meet_plates(settings, result) }
   claim if succeeds { promises.no_hole_is_stray(settings, cabinet, result) }
-  claim if succeeds { promises.none_goes_through(settings, result) }
   claim if succeeds { promises.are_in_order(result) }
   claim if succeeds { grounds.has_room(settings, cabinet) }
   claim if fails refusal { grounds.is_grounded(settings, cabinet, refusal) }
@@ -172,7 +171,7 @@ fn door(kind: PartKind, settings: Settings, cabinet: Cabinet, hinges: [Mm]) -> P
   claim if promises.rise_by(hinges, 350) { promises.is_in_order(result.holes) }
   claim every cup in result.holes { hinges.has(result.bottom + cup.y) }
 
-  bottom = settings.thickness - cabinet.overlay
+  bottom = cabinet.board(settings) - cabinet.overlay
   holes = hinges.map(y => Hole(:cup, settings, settings.cup_inset, y - bottom))
   Part { kind, height: cabinet.height - bottom * 2, width: none, bottom, holes }
 }

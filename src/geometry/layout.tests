@@ -36,6 +36,12 @@ test "the overlay sets a door's height, and its cups stay level with the plates"
   expect overhanging.height == 745 and places(overhanging, :cup) == "22.5,92.5 22.5,636.5"
 }
 
+test "a cabinet's own thickness sets its door's height and cups, and leaves the sides alone" {
+  thick = lay_out(Settings {}, Cabinet { ..base, thickness: 25 })
+  expect thick[2].height == 702 and places(thick[2], :cup) == "22.5,71.0 22.5,615.0"
+  expect thick[..2] == lay_out(Settings {}, base)[..2]
+}
+
 test "a cabinet has a door on either side, on both or on neither" {
   expect part_kinds(base)[2..] == [:left_door]
   expect part_kinds(Cabinet { ..base, hinged: :right })[2..] == [:right_door]

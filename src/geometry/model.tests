@@ -14,8 +14,10 @@ pub type Fault =
   | under_panel(PartKind, Hole, Panel)
   | tall_door
   | range_emptied(ShelfRange)
+  | too_thin
 
 pub fn plan(settings: Settings, cabinet: Cabinet) -> List<Part> fails Fault {
+  thickness = cabinet.thickness else settings.thickness
   rows = [settings.setback.units, cabinet.depth.units - settings.setback.units]
   asked = cabinet.shelves_at.map(shelf => nearest_line(settings, shelf.units))
   var pin_heights = Set.of(shelf_lines(settings, cabinet) + asked).keys().sorted()
@@ -24,8 +26,8 @@ pub fn plan(settings: Settings, cabinet: Cabinet) -> List<Part> fails Fault {
   if settings.fit {
     make_way(settings, level_holes(settings, rows, asked), edit hinges)
     pin_heights.retain(y => {
-      is_between_panels = settings.thickness.units < y - 25
-        and y + 25 < cabinet.height.units - settings.thickness.units
+      is_between_panels =
+        thickness.units < y - 25 and y + 25 < cabinet.height.units - thickness.units
       asked.has(y)
         or (is_between_panels
           and not has_collision(settings, level_holes(settings, rows, [y]), hinges))
@@ -33,9 +35,9 @@ pub fn plan(settings: Settings, cabinet: Cabinet) -> List<Part> fails Fault {
   }
 
   // A door covers the opening between the top and bottom panels, and the overlay at each end.
-  opening = cabinet.height.units - 2 * settings.thickness.units
+  opening = cabinet.height.units - 2 * thickness.units
   door_height = Mm.units(opening + 2 * cabinet.overlay.units)
-  door_bottom = settings.thickness.units - cabinet.overlay.units
+  door_bottom = thickness.units - cabinet.overlay.units
 
   pins = level_holes(settings, rows, pin_heights)
   screws = hinges.flat_map(y => {
@@ -62,7 +64,7 @@ pub fn plan(settings: Settings, cabinet: Cabinet) -> List<Part> fails Fault {
 
   if has_collision(settings, pins, hinges) { fail Fault.too_close }
   if (sides + doors).any(has_broken_edge) { fail Fault.off_edge }
-  for side in sides { check_panels(settings, side) }
+  for side in sides { check_panels(thickness, side) }
   if doors.any(door => door.height > cabinet.height) { fail Fault.tall_door }
   for range in cabinet.shelves {
     if pin_heights.count(y => range.from.units <= y <= range.to.units) == 0 {
@@ -70,6 +72,8 @@ pub fn plan(settings: Settings, cabinet: Cabinet) -> List<Part> fails Fault {
     }
   }
 
+  is_bored = not pins.is_empty() or not hinges.is_empty()
+  if is_bored and thickness <= settings.hole_depth { fail Fault.too_thin }
   sides + doors
 }
 
@@ -172,10 +176,10 @@ fn has_broken_edge(part: Part) -> Bool {
   })
 }
 
-fn check_panels(settings: Settings, side: Part) fails Fault {
+fn check_panels(thickness: Mm, side: Part) fails Fault {
   covered: List<(Panel, Mm, Mm)> = [
-    (:bottom, 0, settings.thickness),
-    (:top, side.height - settings.thickness, side.height),
+    (:bottom, 0, thickness),
+    (:top, side.height - thickness, side.height),
   ]
   for bored in side.holes {
     for (panel, from, to) in covered {
@@ -216,6 +220,7 @@ pub data Sketch {
   shelves: Ranges,
   shelves_at: Shelves,
   overlay: Gap,
+  own_thickness: Gap?,
 }
 
 pub type SystemLine = Int where 0 <= it <= 1000
@@ -259,5 +264,6 @@ pub fn Sketch.cabinet(self, hinges: Size, hinged: Hinged) -> Cabinet {
     hinges,
     hinged,
     shelves_at: @shelves_at.map(tenths => length(tenths)),
+    thickness: @own_thickness.map(tenths => length(tenths)),
   }
 }

@@ -111,7 +111,7 @@ pub proof fn has_no_grounds(settings: Settings, cabinet: Cabinet, parts: [Part],
 
   if grounds.is_grounded(settings, cabinet, refusal) {
     match refusal {
-      :off_edge(kind, hole) | :under_panel(kind, hole, _) =>
+      :off_edge(kind, hole) | :under_panel(kind, hole, _) | :goes_through(kind, hole, _) =>
         some_part_has(settings, cabinet, parts, kind, hole)
       :too_close(collisions, _) => {
         some_part_has(settings, cabinet, parts, collisions[0].part, collisions[0].hole)

@@ -70,13 +70,15 @@ fn plan_cabinet(settings: Settings, cabinet: Cabinet) -> List<Part> fails Refusa
   collisions = clearance.collisions(parts, settings.clearance)
   if not collisions.is_empty() { fail Refusal.too_close(collisions, settings.clearance) }
   check_edges(parts)
-  check_panels(parts, settings.thickness)
-  if cabinet.hinges > 0 and cabinet.overlay > settings.thickness {
-    fail Refusal.overlay_too_large(cabinet.overlay, settings.thickness)
+  thickness = cabinet.board(settings)
+  check_panels(parts, thickness)
+  if cabinet.hinges > 0 and cabinet.overlay > thickness {
+    fail Refusal.overlay_too_large(cabinet.overlay, thickness)
   }
 
   emptied = cabinet.shelves.first_where(range => not parts[0].has_pin(range.from, range.to))
   if emptied is some(range) { fail Refusal.range_emptied(range) }
+  check_depths(parts, thickness)
 
   proof spacing.holes_are_apart(settings, cabinet, parts)
   proof levels.shelves_are_kept(settings, cabinet, parts)
@@ -133,6 +135,22 @@ fn check_panels(parts: [Part], thickness: Length) fails Refusal {
       if hole.panel_reached(part.height, thickness) is some(panel) {
         fail Refusal.under_panel(part.kind, hole, panel)
       }
+    }
+  }
+}
+
+// The settings keep the hole depth below the job's thickness, but not below a cabinet's own.
+fn check_depths(parts: [Part], thickness: Length) fails Refusal {
+  claim succeeds == promises.none_goes_through(parts, thickness)
+  claim if fails refusal {
+    refusal is :goes_through(kind, hole, named) and named == thickness and any part in parts {
+      part.kind == kind and part.holes.has(hole) and hole.depth >= thickness
+    }
+  }
+
+  for part in parts {
+    for hole in part.holes {
+      if hole.depth >= thickness { fail Refusal.goes_through(part.kind, hole, thickness) }
     }
   }
 }

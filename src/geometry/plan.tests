@@ -215,6 +215,50 @@ test "faults of ranges, rows and crowding come before fitting, and an emptied ra
   expect verdict(Cabinet { ..cabinet, overlay: 19 }, fitted).starts_with("the overlay")
 }
 
+test "a cabinet's own thickness bounds its overlay, whether it's more or less than the job's" {
+  expect verdict(Cabinet { ..base, overlay: 25, thickness: 25 }) == "accepted"
+  expect verdict(Cabinet { ..base, overlay: 25.1, thickness: 25 })
+    == "the overlay 25.1 is more than the thickness 25.0"
+  expect verdict(Cabinet { ..base, overlay: 17, thickness: 16 })
+    == "the overlay 17.0 is more than the thickness 16.0"
+}
+
+test "and it says where the panels lie" {
+  expect verdict(Cabinet { ..open, height: 400, thickness: 29.5 })
+    == "the shelf-pin hole at x=37.0 y=32.0 on left-side would run into the bottom panel"
+  expect verdict(Cabinet { ..open, height: 400, thickness: 29.4 }, Settings { thickness: 40 })
+    == "accepted"
+  expect verdict(Cabinet { ..open, height: 306.5, thickness: 16 })
+    == "the shelf-pin hole at x=37.0 y=288.0 on left-side would run into the top panel"
+  expect verdict(Cabinet { ..open, height: 306.6, thickness: 16 }) == "accepted"
+}
+
+test "a board that its holes would go through is refused, and one that's a tenth thicker isn't" {
+  thin = Cabinet { ..base, overlay: 0, thickness: each<Length>(13, 12, 0) }
+  through = "is 13.0 deep, and would go through the thickness {thin.board(Settings {})}"
+  expect verdict(thin) == "the shelf-pin hole at x=37.0 y=224.0 on left-side {through}"
+  expect verdict(Cabinet { ..thin, shelves: [], hinged: :right })
+    == "the plate screw at x=37.0 y=64.0 on right-side {through}"
+  expect verdict(Cabinet { ..thin, shelves: [], shelves_at: [320], hinges: 0 }, fitted)
+    == "the shelf-pin hole at x=37.0 y=320.0 on left-side {through}"
+  expect verdict(Cabinet { ..thin, thickness: 13.1 }) == "accepted"
+  expect verdict(Cabinet { ..thin, thickness: 12 }, Settings { hole_depth: 11.9 }) == "accepted"
+}
+
+test "a cabinet with no holes may be as thin as it likes" {
+  expect verdict(Cabinet { ..base, shelves: [], hinges: 0, thickness: each<Length>(13, 0) })
+    == "accepted"
+}
+
+test "too thin a board is named only if there's no other fault" {
+  thin = Cabinet { ..wall, overlay: 10, thickness: 12 }
+  expect verdict(Cabinet { ..thin, shelves_at: [96] }).contains("is closer than")
+  expect verdict(thin, Settings { cup_inset: 17.5 }).ends_with("the part's edge")
+  expect verdict(Cabinet { ..thin, shelves_at: [896] }).ends_with("the top panel")
+  expect verdict(Cabinet { ..thin, overlay: 16 }).starts_with("the overlay")
+  expect verdict(Cabinet { ..thin, shelves: [behind_hinge] }, fitted).ends_with("no level left")
+}
+
 test "a job is refused whole, with each cabinet that's at fault" {
   cabinets = Map.of_pairs<Name, Cabinet>([
     ("shallow", Cabinet { ..base, depth: 60 }),
@@ -243,6 +287,7 @@ fn fault_of(refusal: Refusal) -> Fault {
     :under_panel(side, hole, panel) => :under_panel(side, hole, panel)
     :overlay_too_large(_, _) => :tall_door
     :range_emptied(range) => :range_emptied(range)
+    :goes_through(_, _, _) => :too_thin
   }
 }
 
@@ -268,9 +313,11 @@ test "a shop's cabinet is refused just when a model refuses it, and else has the
       expect_as_model(settings, cabinet)
 
       // Many sketches have too large an overlay, and would never have their doors compared.
-      flush = Cabinet { ..cabinet, overlay: settings.thickness }
-      expect_as_model(settings, flush)
-      expect_as_model(settings, Cabinet { ..flush, shelves_at: [] })
+      for thickness in [none, cabinet.thickness] {
+        flush = Cabinet { ..cabinet, overlay: thickness else settings.thickness, thickness }
+        expect_as_model(settings, flush)
+        expect_as_model(settings, Cabinet { ..flush, shelves_at: [] })
+      }
     }
   }
 }

@@ -2,7 +2,7 @@
 // tenths of a millimetre, and call nothing that they judge.
 import ./clearance { Collision }
 import ./grid { is_in_range, is_on_grid }
-import ./job { Cabinet, Mm, Settings, ShelfRange }
+import ./job { Cabinet, Length, Mm, Settings, ShelfRange }
 import ./part { Hole, HoleKind, Part, PartKind }
 
 // All that's promised of a cabinet's parts.
@@ -20,11 +20,16 @@ pub spec fn is_sound(settings: Settings, cabinet: Cabinet, parts: [Part]) -> Boo
     and no_hole_is_stray(settings, cabinet, parts)
     and keeps_clearance(parts, settings.clearance)
     and no_edge_is_broken(parts)
-    and no_hole_is_under_a_panel(parts, settings.thickness)
+    and no_hole_is_under_a_panel(parts, thickness_of(settings, cabinet))
     and no_door_overhangs(cabinet, parts)
-    and none_goes_through(settings, parts)
+    and none_goes_through(parts, thickness_of(settings, cabinet))
     and no_holes_merge(parts)
     and are_in_order(parts)
+}
+
+// A cabinet that gives no thickness has the job's.
+pub spec fn thickness_of(settings: Settings, cabinet: Cabinet) -> Length {
+  if cabinet.thickness is some(own) { own } else { settings.thickness }
 }
 
 pub spec fn is_side(kind: PartKind) -> Bool { kind is :left_side | :right_side }
@@ -79,8 +84,8 @@ pub spec fn is_cut_to_size(settings: Settings, cabinet: Cabinet, part: Part) -> 
     return part.bottom == 0 and part.height == cabinet.height and part.width == cabinet.depth
   }
 
-  opening_top = cabinet.height.units - settings.thickness.units
-  part.bottom.units + cabinet.overlay.units == settings.thickness.units
+  opening_top = cabinet.height.units - thickness_of(settings, cabinet).units
+  part.bottom.units + cabinet.overlay.units == thickness_of(settings, cabinet).units
     and part.bottom.units + part.height.units == opening_top + cabinet.overlay.units
     and part.width is none
 }
@@ -115,8 +120,8 @@ pub spec fn is_level(settings: Settings, cabinet: Cabinet, y: Mm) -> Bool {
 
 // A panel or a hinge is in the way of a level at this height.
 pub spec fn is_blocked(settings: Settings, cabinet: Cabinet, y: Mm) -> Bool {
-  y.units - 25 <= settings.thickness.units
-    or y.units + 25 >= cabinet.height.units - settings.thickness.units
+  y.units - 25 <= thickness_of(settings, cabinet).units
+    or y.units + 25 >= cabinet.height.units - thickness_of(settings, cabinet).units
     or any index in 0..cabinet.hinges {
       fouls(settings, cabinet, fitted_height(settings, cabinet, index), y.units)
     }
@@ -185,9 +190,9 @@ pub spec fn levels_are_whole(settings: Settings, cabinet: Cabinet, parts: [Part]
 pub spec fn loses_only_blocked_levels(settings: Settings, cabinet: Cabinet, parts: [Part]) -> Bool {
   every y: Mm {
     if is_on_grid(settings.system_line, y) and is_in_range(cabinet.shelves, y) {
-      is_between_panels = settings.thickness.units + 25
+      is_between_panels = thickness_of(settings, cabinet).units + 25
         < y.units
-        < cabinet.height.units - settings.thickness.units - 25
+        < cabinet.height.units - thickness_of(settings, cabinet).units - 25
       has_four_holes(settings, cabinet, parts, y)
         or (settings.fit
           and (not is_between_panels or is_hinge_in_way(settings, cabinet, parts, y)))
@@ -328,7 +333,7 @@ pub spec fn doors_have_their_cups(settings: Settings, cabinet: Cabinet, parts: [
 }
 
 pub spec fn is_cup_of(settings: Settings, cabinet: Cabinet, index: Int, hole: Hole) -> Bool {
-  hung = hole.y.units + settings.thickness.units - cabinet.overlay.units
+  hung = hole.y.units + thickness_of(settings, cabinet).units - cabinet.overlay.units
   hole.kind is :cup
     and hole.x == settings.cup_inset
     and hung == fitted_height(settings, cabinet, index)
@@ -481,8 +486,8 @@ pub spec fn no_door_overhangs(cabinet: Cabinet, parts: [Part]) -> Bool {
   }
 }
 
-pub spec fn none_goes_through(settings: Settings, parts: [Part]) -> Bool {
+pub spec fn none_goes_through(parts: [Part], thickness: Mm) -> Bool {
   every part in parts {
-    every hole in part.holes { hole.depth < settings.thickness }
+    every hole in part.holes { hole.depth < thickness }
   }
 }

@@ -15,6 +15,7 @@ pub type Refusal =
   | under_panel(PartKind, Hole, Panel)
   | overlay_too_large(overlay: Mm, thickness: Mm)
   | range_emptied(ShelfRange)
+  | goes_through(PartKind, Hole, thickness: Mm)
 
 // Returns a line for each fault.
 pub fn Refusal.reasons(self) -> List<Text> {
@@ -32,6 +33,10 @@ pub fn Refusal.reasons(self) -> List<Text> {
       "the overlay {overlay} is more than the thickness {thickness}",
     ]
     :range_emptied(range) => ["the shelf range {range.from} to {range.to} has no level left"]
+    :goes_through(part, hole, thickness) => [
+      "{hole.description(part)} is {hole.depth} deep, "
+        + "and would go through the thickness {thickness}",
+    ]
   }
 }
 
