@@ -328,6 +328,109 @@ test "explain fails just as preview does" with scenarios {
   })
 }
 
+const mixed_boards = """
+  \{"cabinets": \{
+    "larder": \{"height": 720, "depth": 560, "shelves": [\{"from": 320, "to": 320}], "overlay": 22,
+      "hinges": 2, "thickness": 25},
+    "base": \{"height": 720, "depth": 560, "shelves": [], "overlay": 16, "hinges": 2},
+    "wall": \{"height": 720, "depth": 320, "shelves": [], "overlay": 15, "hinges": 2,
+      "hinged": "right", "thickness": 16}
+  }}
+  """
+
+fn run_on(command: Str, source: Str) -> CommandResult {
+  scenarios.write_file("job.json", source)
+  run_command("{command} job.json")
+}
+
+test "each cabinet's doors are cut for its own thickness, or else the job's" with scenarios {
+  with_tool(() => {
+    expect run_on("preview", mixed_boards) == printed("""
+      PART larder left-side 720.0 560.0
+      HOLE pin 37.0 320.0 5.0 13.0
+      HOLE pin 523.0 320.0 5.0 13.0
+      HOLE plate 37.0 64.0 5.0 13.0
+      HOLE plate 37.0 96.0 5.0 13.0
+      HOLE plate 37.0 608.0 5.0 13.0
+      HOLE plate 37.0 640.0 5.0 13.0
+      END 6
+      PART larder right-side 720.0 560.0
+      HOLE pin 37.0 320.0 5.0 13.0
+      HOLE pin 523.0 320.0 5.0 13.0
+      END 2
+      PART larder left-door 714.0 -
+      HOLE cup 22.5 77.0 35.0 13.0
+      HOLE cup 22.5 621.0 35.0 13.0
+      END 2
+      PART base left-side 720.0 560.0
+      HOLE plate 37.0 64.0 5.0 13.0
+      HOLE plate 37.0 96.0 5.0 13.0
+      HOLE plate 37.0 608.0 5.0 13.0
+      HOLE plate 37.0 640.0 5.0 13.0
+      END 4
+      PART base right-side 720.0 560.0
+      END 0
+      PART base left-door 716.0 -
+      HOLE cup 22.5 78.0 35.0 13.0
+      HOLE cup 22.5 622.0 35.0 13.0
+      END 2
+      PART wall left-side 720.0 320.0
+      END 0
+      PART wall right-side 720.0 320.0
+      HOLE plate 37.0 64.0 5.0 13.0
+      HOLE plate 37.0 96.0 5.0 13.0
+      HOLE plate 37.0 608.0 5.0 13.0
+      HOLE plate 37.0 640.0 5.0 13.0
+      END 4
+      PART wall right-door 718.0 -
+      HOLE cup 22.5 79.0 35.0 13.0
+      HOLE cup 22.5 623.0 35.0 13.0
+      END 2
+
+      """)
+  })
+}
+
+test "a cabinet is refused by its own thickness" with scenarios {
+  with_tool(() => {
+    expect run_on("preview", mixed_boards.replace(`"overlay": 15`, `"overlay": 17`))
+      == failed_with(1, "cabinet wall is refused: the overlay 17.0 is more than the thickness 16.0")
+
+    open = `"height": 720, "shelves": [{"from": 30, "to": 70}], "overlay": 0, "hinges": 0`
+    expect preview_base("", open + `, "thickness": 29.5`) == refused_for(
+      "the shelf-pin hole at x=37.0 y=32.0 on left-side would run into the bottom panel"
+    )
+  })
+}
+
+test "a board that would be bored through is neither printed, explained nor saved" with scenarios {
+  with_kitchen(() => {
+    before = journal_contents()
+    thin = wall.replace(`"overlay": 16`, `"overlay": 10, "thickness": 12`)
+    expect run_on(each("preview", "explain", "save kitchen"), thin) == failed_with(
+      1,
+      "cabinet wall is refused: the shelf-pin hole at x=37.0 y=192.0 on left-side is 13.0 deep, "
+        + "and would go through the thickness 12.0",
+    )
+    expect journal_contents() == before
+  })
+}
+
+test "explain lists the levels that each cabinet's own panels are in the way of" with scenarios {
+  with_tool(() => {
+    open = `"height": 724, "hinges": 0, "shelves": [{"from": 0, "to": 724}]`
+    heavy = open + `, "thickness": 29.5`
+    light = open + `, "thickness": 16`
+    expect run_fitted("explain", [("heavy", heavy), ("plain", open), ("light", light)])
+      == printed("""
+        heavy: left out 0.0, 32.0, 704.0
+        plain: left out 0.0, 704.0
+        light: left out 0.0
+
+        """)
+  })
+}
+
 test "a refused job prints no pattern" with scenarios {
   with_tool(() => {
     expect run_command("preview colliding") == CommandResult { exit_code: 1, stderr: collision }
@@ -590,6 +693,154 @@ test "a diff names the new fields, and shows the holes that fitting changed" wit
 
       """)
     expect run_command("show study 1") == printed(study_shown)
+  })
+}
+
+// A job of three cabinets, of which the first two take the fields that are given.
+fn boards(larder: Str, base: Str) -> Text {
+  common = `{"height": 720, "shelves": [{"from": 320, "to": 352}], "hinges": 2, `
+  cabinets = [
+    `"larder": ` + common + `"depth": 560, ` + larder + "}",
+    `"base": ` + common + `"depth": 560, ` + base + "}",
+    `"wall": ` + common + `"depth": 320, "overlay": 16}`,
+  ]
+  `{"cabinets": {` + cabinets.join(", ") + "}}"
+}
+
+const boards_shown = """
+  \{
+    "settings": \{
+      "system_line": 32.0,
+      "setback": 37.0,
+      "clearance": 5.0,
+      "thickness": 18.0,
+      "hole_depth": 13.0,
+      "hinge_offset": 80.0,
+      "cup_inset": 22.5,
+      "plate_setback": 37.0
+    },
+    "cabinets": \{
+      "larder": \{
+        "height": 720.0,
+        "depth": 560.0,
+        "shelves": [
+          \{
+            "from": 320.0,
+            "to": 352.0
+          }
+        ],
+        "overlay": 15.0,
+        "hinges": 2,
+        "hinged": "left",
+        "thickness": 25.0
+      },
+      "base": \{
+        "height": 720.0,
+        "depth": 560.0,
+        "shelves": [
+          \{
+            "from": 320.0,
+            "to": 352.0
+          }
+        ],
+        "overlay": 16.0,
+        "hinges": 2,
+        "hinged": "left"
+      },
+      "wall": \{
+        "height": 720.0,
+        "depth": 320.0,
+        "shelves": [
+          \{
+            "from": 320.0,
+            "to": 352.0
+          }
+        ],
+        "overlay": 16.0,
+        "hinges": 2,
+        "hinged": "left"
+      }
+    }
+  }
+
+  """
+
+test "a cabinet's thickness is saved, compared and shown as it was typed" with scenarios {
+  with_tool(() => {
+    first = boards(`"overlay": 16`, `"overlay": 16, "thickness": 18`)
+    second = boards(`"overlay": 15, "thickness": 25`, `"overlay": 16`)
+    expect run_on("save kitchen", first).stdout == "saved kitchen revision 1\n"
+    expect run_on("save kitchen", second) == printed("saved kitchen revision 2\n")
+    expect run_command("diff kitchen 1 2") == printed("""
+      cabinet larder: overlay 16.0 -> 15.0
+      cabinet larder: thickness unset -> 25.0
+      - PART larder left-door 716.0 -
+      + PART larder left-door 700.0 -
+      - HOLE cup 22.5 78.0 35.0 13.0
+      - HOLE cup 22.5 622.0 35.0 13.0
+      + HOLE cup 22.5 70.0 35.0 13.0
+      + HOLE cup 22.5 614.0 35.0 13.0
+      cabinet base: thickness 18.0 -> unset
+
+      """)
+    expect run_command("show kitchen") == printed(boards_shown)
+    expect run_on("save kitchen", boards_shown) == printed("kitchen is unchanged from revision 2\n")
+  })
+}
+
+// The last release before a cabinet had its own thickness saved this job, and showed it so.
+const porch_journal = embed "samples/porch.job/"
+
+const porch_shown = """
+  \{
+    "settings": \{
+      "system_line": 32.0,
+      "setback": 37.0,
+      "clearance": 5.0,
+      "thickness": 19.0,
+      "hole_depth": 13.0,
+      "hinge_offset": 80.0,
+      "cup_inset": 22.5,
+      "plate_setback": 37.0,
+      "fit": true
+    },
+    "cabinets": \{
+      "wall": \{
+        "height": 900.0,
+        "depth": 320.0,
+        "shelves": [
+          \{
+            "from": 500.0,
+            "to": 550.0
+          }
+        ],
+        "overlay": 16.0,
+        "hinges": 3,
+        "hinged": "left",
+        "shelves_at": [
+          450.0
+        ]
+      }
+    }
+  }
+
+  """
+
+test "an older release's job is unchanged until a cabinet gives a thickness, even the job's"
+    with scenarios {
+  with_tool(() => {
+    for (file, contents) in porch_journal {
+      scenarios.write_file("jobs/porch.job/{file}", contents)
+    }
+
+    expect run_command("show porch") == printed(porch_shown)
+    expect run_on("save porch", porch_shown) == printed("porch is unchanged from revision 1\n")
+
+    own = porch_shown.replace(`"hinges"`, `"thickness": 19, "hinges"`)
+    expect run_on("save porch", own) == printed("saved porch revision 2\n")
+    expect run_command("diff porch 1 2") == printed("cabinet wall: thickness unset -> 19.0\n")
+    expect run_on("save porch", porch_shown) == printed("saved porch revision 3\n")
+    expect run_command("show porch 1") == printed(porch_shown)
   })
 }
 

@@ -1,0 +1,2 @@
+
+290991257 452 2 1 15
