@@ -2,9 +2,9 @@
 
 `boring` plans the 32 mm system holes for a job of cabinets: shelf-pin rows and plate screws in the
 sides, and hinge cups in the doors. It refuses a cup or a screw that's too close to a shelf-pin
-hole, a hole under the top or bottom panel, and a door that's taller than its cabinet. It can fit
-the pins and the hinges around each other, and it keeps every change to a job as a numbered
-revision.
+hole, a hole that's under the top or bottom panel or would go through its board, and a door that's
+taller than its cabinet. It can fit the pins and the hinges around each other, and it keeps every
+change to a job as a numbered revision.
 
 ## Running it
 Build it with `stet build -o tmp/boring`, and put it on your PATH. Then:
@@ -26,7 +26,8 @@ If a job's journal is damaged, restore the whole of its folder, NAME.job, from a
 only lost its end, you can instead remove revisions.end and last-saved from that folder, and go on
 with the revisions that are left. The lost numbers are then used again.
 
-A release from before `fit` can't read a job that this one has added a revision to.
+A release from before a cabinet's own `thickness` can't read a job that this one has added a
+revision to.
 
 The refusal of a hinge that's too close names both holes:
 
@@ -40,17 +41,18 @@ most one decimal place. A job's or a cabinet's name has only letters, digits, `-
 |-|-|
 | `height`, `depth` | the size of its sides |
 | `shelves` | a list of ranges to bore for pins, `from` and `to` a height above the bottom edge |
-| `overlay` | how far a door reaches past the opening, at the top and at the bottom: at most the `thickness` |
+| `overlay` | how far a door reaches past the opening, at the top and at the bottom: at most the cabinet's thickness |
 | `hinges` | how many each door has, or 0 for no door |
 | `hinged` | `left` (the default), `right`, or `both` for a pair of doors |
 | `shelves_at` | a list of heights that the client wants shelves at, empty by default |
+| `thickness` | of its panels and doors, by default the job's: more than `hole_depth`, if it has any hole |
 
 | Setting | Default | Is |
 |-|-:|-|
 | `system_line` | 32 | the height that the grid is measured from, above a side's bottom edge |
 | `setback` | 37 | from a side's front and back edges to its pin rows |
 | `clearance` | 5 | the least gap between the edges of a pin hole and a cup or a screw |
-| `thickness` | 18 | of the panels and doors |
+| `thickness` | 18 | of the panels and doors, in a cabinet that gives none |
 | `hole_depth` | 13 | of every hole |
 | `hinge_offset` | 80 | from a side's ends to the outer hinges, before they're moved to the grid |
 | `cup_inset` | 22.5 | from a door's hinged edge to a cup's centre |
@@ -81,7 +83,8 @@ left and right parts are mirror images, and y is from the part's bottom edge. `d
 designer changed, and marks with `-` and `+` the PART and HOLE lines that only one revision has.
 
 ## What's proved
-For every job that the planner accepts, whatever its settings:
+For every job that the planner accepts, whatever its settings, and with each cabinet judged by its
+own thickness if it gives one:
 - Each cabinet has two sides and just the doors that it asks for. Their sizes, how high a door
   hangs, and each hole's diameter and depth are those that the job gives.
 - Every pin hole is on the 32 mm grid from the system line, at the setback, and in a shelf range or
@@ -93,6 +96,10 @@ For every job that the planner accepts, whatever its settings:
   moves it from there. It has a plate screw 16 mm above and below it on that side.
 - There are no other holes, and each is listed once, in order.
 - A cabinet that's accepted without `fit` is accepted with it, and has the same patterns.
+- A change to other cabinets, such as to their thickness, neither changes a cabinet's patterns nor
+  gets it refused.
+- A cabinet that gives the job's thickness is accepted just when it would be with none, and has the
+  same patterns.
 - No cup or plate screw is closer to a pin hole on its side than the clearance, measured as
   [NOTES.md](NOTES.md) says.
 - No hole reaches an edge of its part, goes through it or cuts into a different hole. A door's far
@@ -127,6 +134,7 @@ as a job is read. A saved revision isn't checked against the rules again when it
 - That the planner doesn't panic, which of several faults it reports, and which of several holes
   under a panel or ranges with no level it names. A slow model checks these, and all of the geometry
   above, with every setting.
+- Which hole is named in a board that's too thin.
 - What `explain` prints, which the model checks too.
 - That a refusal lists every cabinet at fault, and prints all that the check of the clearance found.
 - That revisions read back the same, with no gap in their numbers, after a kill, a power cut or a
@@ -135,7 +143,8 @@ as a job is read. A saved revision isn't checked against the rules again when it
   that has lost a file, and leaves it as it is. If the refusal says to remove files, the job can go
   on once they're removed.
 - That a revision from an older planner prints, shows and compares as it was planned, even if it
-  would now be refused, and that `fit` and `shelves_at` don't make an old job a new revision.
+  would now be refused, and that `fit`, `shelves_at` and a cabinet's `thickness` don't make an old
+  job a new revision.
 - Reading job files, the wording of refusals and the printed lines.
 - That a diff names each field that changed, and has exactly the lines by which two printed
   revisions differ.
