@@ -86,18 +86,19 @@ designer changed, and marks with `-` and `+` the PART and HOLE lines that only o
 For every job that the planner accepts, whatever its settings, and with each cabinet judged by its
 own thickness if it gives one:
 - Each cabinet has two sides and just the doors that it asks for. Their sizes, how high a door
-  hangs, and each hole's diameter and depth are those that the job gives.
+  hangs and each hole's depth follow from the job. A cup is 35 mm across, and any other hole 5 mm.
 - Every pin hole is on the 32 mm grid from the system line, at the setback, and in a shelf range or
   at an asked level. Every asked level is bored, and every level has all four holes.
 - A range loses a level only with `fit`, and only if it would reach a panel or be too close to a cup
   or a screw that's bored. Each range keeps at least one.
-- Each door has one cup for each hinge, at the cup inset. With the door hung, the cup is at the
-  midpoint of the grid that's nearest to its even spacing, or with `fit`, where NOTES.md's rule
-  moves it from there. It has a plate screw 16 mm above and below it on that side.
+- Each door has one cup for each hinge, at the cup inset. With the door hung, the side has a plate
+  screw 16 mm above each cup and another 16 mm below.
+- Hinges are spread evenly, and each then goes to the nearest point halfway between two grid lines.
+  With `fit`, one moves from there just as [NOTES.md](NOTES.md) says.
 - There are no other holes, and each is listed once, in order.
 - A cabinet that's accepted without `fit` is accepted with it, and has the same patterns.
 - A change to other cabinets, such as to their thickness, neither changes a cabinet's patterns nor
-  gets it refused.
+  gets it refused. One refused cabinet still refuses the whole job.
 - A cabinet that gives the job's thickness is accepted just when it would be with none, and has the
   same patterns.
 - No cup or plate screw is closer to a pin hole on its side than the clearance, measured as
@@ -112,22 +113,27 @@ own thickness if it gives one:
 For every job that it refuses:
 - It names a cabinet, and each fault that it names is one that the cabinet really has. So a sound
   job is never refused.
-- If that cabinet has room for its shelves and hinges, the refusal names every cup and screw that's
-  too close after any fitting, each with its nearest pin hole, whatever else is wrong. The job calls
-  for both holes of each pair that's named, and they do collide.
+- A refusal for being too close names both holes of each pair. The job calls for both, and they do
+  collide.
+- If a cabinet has room for its shelves and hinges, its refusal names every cup and screw that's too
+  close after any fitting, each with its nearest pin hole. That's proved once its holes are laid
+  out. That no other fault, such as too large an overlay, gets it refused earlier is only tested.
 
-For revisions:
-- A save writes at most one record, which decodes as the new plan under the number after the last
-  one replayed. It reports that number only after the journal has said that the record is on the
-  disk, and says "unchanged" only if the latest revision has the same plan.
-- Replaying accepts a revision just when its number is the next, starting at 1.
-- A save writes its number to the file last-saved before it reports it. A journal that has fewer
-  revisions than that is neither printed nor opened for writing. Nor is one whose last-saved can't
-  be read, unless it's missing. That the file read is the one written is only tested.
+For revisions, the first three rules are proved only in part:
+- Each change gets the next number, starting at 1. It's proved that a journal is read only in that
+  order, and that a save either adds one revision after the latest, with the new job and its
+  patterns, or finds that the latest is the same. Finding the latest revision is only tested.
+- A revision is on the disk before its number is reported. It's proved that a save writes, then
+  waits for the disk, and reports only if that wait succeeds. That the wait covers the new revision
+  is only tested.
+- A journal that has lost a reported revision is refused. It's proved that a save writes the file
+  last-saved before it reports, and that a job is neither printed nor saved if it has fewer
+  revisions than that file says, or if the file is there but can't be read. That the file holds the
+  number that was reported is only tested.
 - Reading a job only reads, locks and syncs its files.
 
-These proofs begin with a job that has been read, and end with its parts and holes as values. They
-don't rule out a panic. The limits on a length, a name and the hole depth are checked at run time,
+The proofs don't cover reading a job file or turning its holes into printed lines, and they don't
+rule out a panic. The limits on a length, a name and the job's hole depth are checked at run time,
 as a job is read. A saved revision isn't checked against the rules again when it's printed.
 
 ## What's only tested
