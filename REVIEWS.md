@@ -54,3 +54,64 @@ These are gaps that README.md or NOTES.md names. Each was tried, and each could 
 - 60 saves and 60 prints at once, a job's folder replaced during a save, links, one data folder
   inside another, `show` piped into `save`, a full output, and the four journals of older releases.
 - Two revisions of 40,000 cabinets: each command took under 3 s, and at most 1.6 GB.
+
+## 2027-01-07, a second review, of bda4a96
+No new bug. The one above is still there, and it can happen without an interrupted save.
+
+### The bug above also follows a full disk, or an earlier recovery
+Start with the same four job files, and run either of these:
+
+    # A save that's refused for a full disk, and then repeated.
+    for d in 561 562 563; do boring save k $d.json; done
+    strace -f -o /dev/null -e inject=pwrite64:error=ENOSPC boring save k 564.json  # disk is full
+    boring save k 564.json                      # saved k revision 4
+
+    # A shop that has followed README.md's advice once.
+    for d in 561 562 563 564; do boring save k $d.json; done
+    truncate -s 11000 jobs/k.job/revisions.0    # cuts revision 4
+    rm jobs/k.job/revisions.end jobs/k.job/last-saved
+    boring save k 564.json                      # saved k revision 4
+
+Then:
+
+    truncate -s 8000 jobs/k.job/revisions.1     # cuts revision 3, and spares 1 and 2
+    boring history k
+    rm jobs/k.job/revisions.end jobs/k.job/last-saved
+    boring print k 1
+
+The right answer: `history` gives README.md's advice, and then revisions 1 and 2 can be read, for
+the reasons above. After four plain saves and the same cut, of revisions.0, that's what happens.
+
+What it did: both commands said only `boring: job k: the journal is damaged`.
+
+### For the owner to decide
+1. **One bad byte locks a shop out of a whole job.** NOTES.md says that nothing is printed from a
+   damaged journal. With a byte changed in revision 3, `print k 1` is refused, and a shop with no
+   backup has no way on. Should the revisions before the damage be readable?
+2. **README.md sends a shop to its backup when no revision is lost.** If last-saved is empty or
+   garbled, or the log's unused 64-byte file is missing, every command is refused with no advice.
+   Restoring the folder then loses each revision since the backup, and uses their numbers again.
+   Removing last-saved, or making an empty file in the missing one's place, brought them all back.
+   Should the refusal say so for last-saved?
+3. **Prints that overlap keep a save waiting.** With four loops printing a job of 200 revisions of
+   20 cabinets, a save waited until they stopped, 69 s later. With two loops it took 0.5 s. Nothing
+   was lost. Will a shop ever read one job that steadily?
+4. **A cup may leave only 0.1 mm of its door.** A cabinet with `"thickness": 13.1` is accepted with
+   the default 13 mm holes, as NOTES.md allows. Should some least amount of board have to remain?
+
+### What was tried, with no other bug
+- The exact words of 31,774 cabinets' refusals, against a new model: which fault and which holes.
+- 25 jobs edited a field at a time, to 3,917 revisions, with cabinets named like the formats' own
+  words. Each revision printed and showed rightly, and a `diff` from another one rebuilt its holes.
+- About 6,700 saves and prints with a fault injected: once or for good, in reads, opens and locks as
+  well as writes, and on logs of 1 MB. No revision was lost, and no number was used twice.
+- 150 large saves sent one of four signals at a random time, and 600 made-up power cuts that kept
+  only some blocks of the last write.
+- About 800 damaged logs, each with README.md's two files then removed. Damage in the middle was
+  never taken for a lost end, so the advice never threw away a sound later revision.
+- A disk that stalls for 35 s, pipes that stall for 70 s, closed and non-blocking outputs, low
+  limits on open files and file size, odd job names, revision numbers and `--data` paths, stray
+  files in a job's folder, and copied and hard-linked folders.
+- The release before a cabinet's `thickness`, on a newer journal. It says to use the later release,
+  and changes nothing.
+- 1,000 revisions of 20 cabinets: `save`, `print` and `diff` each took 0.3 s or less.
