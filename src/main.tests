@@ -1316,3 +1316,41 @@ test "a log whose numbers repeat or skip is damaged, though each record is whole
     expect_damaged()
   })
 }
+
+const example_kitchen: [u8] = embed "../examples/kitchen.json"
+
+fn save_example(depth: Int) -> CommandResult {
+  run_on("save kitchen", example_kitchen.utf8_lossy().replace("560", "{depth}"))
+}
+
+fn remove_notes() {
+  for file in ["revisions.end", "last-saved"] { suffer(file, :removed, []) }
+}
+
+fn cut_log(file: Str, size: Size) {
+  scenarios.write_file("jobs/kitchen.job/{file}", journal_file(file).first_items(size))
+}
+
+test "a journal that loses its end for a second time still has the revisions that were spared"
+    with scenarios {
+  with_tool(() => {
+    for depth in 561..=564 { expect save_example(depth).exit_code == 0 }
+    reads = ["print kitchen 1", "print kitchen 2", "show kitchen 2", "diff kitchen 1 2"]
+    before = reads.map(command => run_command(command))
+    cut_log("revisions.0", 11_000)
+    remove_notes()
+    expect save_example(564).stdout == "saved kitchen revision 4\n"
+
+    cut_log("revisions.1", 8000)
+    expect run_command("history kitchen")
+      == failed_with(3, "job kitchen: its journal has lost its end. {advice}")
+    expect_damaged()
+
+    remove_notes()
+    recovered = journal_contents()
+    expect reads.map(command => run_command(command)) == before
+    expect journal_contents() == recovered
+    expect save_example(565) == printed("saved kitchen revision 3\n")
+    expect reads.map(command => run_command(command)) == before
+  })
+}
