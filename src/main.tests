@@ -1354,3 +1354,121 @@ test "a journal that loses its end for a second time still has the revisions tha
     expect reads.map(command => run_command(command)) == before
   })
 }
+
+// Each room is a different job, and its name can be found in the log.
+fn room_job(room: Int) -> Text { wall.replace("wall", "room-{room}-wall") }
+
+fn save_room(room: Int) -> CommandResult { run_on("save kitchen", room_job(room)) }
+
+// The kitchen's revisions are these rooms, and it has no others.
+fn expect_revisions(rooms: [Int]) {
+  for index, room in rooms {
+    patterns = wall_patterns.replace("wall", "room-{room}-wall")
+    expect run_command("print kitchen {index + 1}").stdout == "JOB kitchen {index + 1}\n" + patterns
+  }
+
+  expect run_command("print kitchen {rooms.size + 1}").exit_code == 2
+}
+
+// The log marks a file that it isn't using with a line of dashes.
+fn files_in_use() -> List<Text> {
+  journal_files[..2].filter(file => not journal_file(file).starts_with("\n-"))
+}
+
+// A revision is one line of the log.
+fn is_whole(room: Int) -> Bool {
+  files_in_use().any(file => {
+    journal_file(file).cut_bytes("room-{room}-").1 is some(rest) and rest.has('\n')
+  })
+}
+
+// The log had these rooms, of which the first `reported` were confirmed, until it lost its end.
+// Does as any refusal says, and returns the rooms that are left.
+fn go_on_after_loss(rooms: [Int], reported: Int) -> List<Int> {
+  whole = rooms.filter(room => is_whole(room))
+  refusal = run_command("history kitchen")
+  if refusal.exit_code == 3 or whole.size < reported {
+    expect refusal.stderr.ends_with("{advice}\n")
+    expect_damaged()
+    for file in ["revisions.end", "last-saved"] {
+      path = "jobs/kitchen.job/{file}"
+      if scenarios.read_file_bytes(path) is not none { scenarios.remove_file(path) }
+    }
+  }
+
+  expect_revisions(whole)
+  whole
+}
+
+// A file has no revision in its first 64 bytes, and four rooms take less than 2,000.
+type Spared = Int where 64 <= it < 2000
+type Loss = cut(Spared) | zeroed(Spared)
+
+fn lose_end(file: Str, loss: Loss) {
+  var contents = journal_file(file)
+  size = contents.size
+  match loss {
+    :cut(spared) => contents.truncate(spared)
+    :zeroed(spared) => {
+      contents.truncate(spared)
+      contents.grow_to(size, 0)
+    }
+  }
+
+  scenarios.write_file("jobs/kitchen.job/{file}", contents)
+}
+
+fn save_on_full_disk(room: Int) {
+  scenarios.write_file("job.json", room_job(room))
+  scenarios.set_disk_fault(:full)
+  expect run_command("save kitchen job.json").exit_code == 3
+  scenarios.set_disk_fault(:ok)
+}
+
+type Trouble = untroubled | full_disk | lost_end(Loss)
+type Troubles = List<Trouble> where it.size <= 4
+
+test "whatever a journal has been through, one that loses its end keeps each whole revision" (
+  troubles: Troubles,
+  last_loss: Loss,
+) with scenarios {
+  set_time_limit(120s)
+  with_tool(() => {
+    expect save_room(0).exit_code == 0
+    var rooms: List<Int> = [0]
+    for index, trouble in troubles + [Trouble.lost_end(last_loss)] {
+      match trouble {
+        :untroubled => {}
+        :full_disk => save_on_full_disk(index + 1)
+        :lost_end(loss) => {
+          lose_end(files_in_use()[0], loss)
+          rooms = go_on_after_loss(rooms, rooms.size)
+        }
+      }
+
+      rooms.push(index + 1)
+      expect save_room(index + 1).stdout == "saved kitchen revision {rooms.size}\n"
+    }
+
+    expect_revisions(rooms)
+  })
+}
+
+// The full disk makes the interrupted save begin by copying the log, which leaves both files in use
+// for a moment.
+test "and so does one whose save was interrupted at any step, and perhaps repeated" with scenarios {
+  set_time_limit(120s)
+  with_tool(() => {
+    for room in 1..=2 { expect save_room(room).exit_code == 0 }
+    save_on_full_disk(3)
+    simulate(() => { _ = run_command("save kitchen job.json") })
+    is_repeated = each(false, true)
+    if is_repeated { expect save_room(3).stdout.ends_with(" revision 3\n") }
+    scenarios.power_loss()
+
+    lose_end(files_in_use().last() else panic("a file is in use"), :cut(600))
+    left = go_on_after_loss([1, 2, 3], if is_repeated { 3 } else { 2 })
+    expect save_room(4).stdout == "saved kitchen revision {left.size + 1}\n"
+    expect_revisions(left + [4])
+  })
+}
