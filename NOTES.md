@@ -28,6 +28,8 @@
 12. A job that's accepted without `fit` has the same patterns with it.
 13. A cabinet's own thickness changes nothing in any other cabinet.
 14. A cabinet whose own thickness equals the job's has the same patterns as one that gives none.
+15. Following a refusal's advice, other than restoring a backup, keeps every revision that's still
+    whole.
 
 ## Other rules
 - The clearance is between the holes' edges, and a gap of exactly the clearance is accepted.
@@ -95,4 +97,6 @@
 - A damaged journal is reported by every command, and nothing is printed from it, added to it or
   repaired. That includes one that has lost revisions.0 or revisions.1, or any revision that a save
   reported. One that has only lost its end is refused with README.md's advice, and no other.
+- The first save after that advice is followed may write the log anew, in a folder `rebuilding`
+  inside the job's. One that a killed save leaves behind is never read, and can be removed.
 - A save that fails with "Try again" may have added its revision. Repeating it gives the number.

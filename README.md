@@ -24,7 +24,8 @@ mistake in the command or the job file, and 3 for trouble with the disk or a dam
 
 If a job's journal is damaged, restore the whole of its folder, NAME.job, from a backup. If it has
 only lost its end, you can instead remove revisions.end and last-saved from that folder, and go on
-with the revisions that are left. The lost numbers are then used again.
+with the revisions that are left. The lost numbers are then used again. That works for a journal
+from any release, unless it was cut within the first 64 bytes of its file, which spares no revision.
 
 A release from before a cabinet's own `thickness` can't read a job that this one has added a
 revision to.
@@ -148,6 +149,8 @@ as a job is read. A saved revision isn't checked against the rules again when it
 - That every command refuses a journal that's damaged, shortened, emptied or wrongly numbered, or
   that has lost a file, and leaves it as it is. If the refusal says to remove files, the job can go
   on once they're removed.
+- That a journal that has lost its end keeps each revision that's still whole, even after a killed
+  save, a full disk or an earlier loss, and whatever fails in the next save.
 - That a revision from an older planner prints, shows and compares as it was planned, even if it
   would now be refused, and that `fit`, `shelves_at` and a cabinet's `thickness` don't make an old
   job a new revision.

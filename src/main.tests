@@ -1472,3 +1472,62 @@ test "and so does one whose save was interrupted at any step, and perhaps repeat
     expect_revisions(left + [4])
   })
 }
+
+// Leaves the kitchen with rooms 1 and 2 whole, in a copy that was cut in room 3. The log's copies
+// go to its two files in turn.
+fn cut_copy(copies: Int) {
+  for room in 1..=3 { expect save_room(room).exit_code == 0 }
+  for room in 4..4 + copies {
+    save_on_full_disk(room)
+    expect save_room(room).exit_code == 0
+  }
+
+  file = journal_files[copies % 2]
+  cut_log(file, journal_file(file).find_bytes("room-3") else panic("it was copied"))
+}
+
+test "whatever fails, the save that mends a cut copy keeps the revisions that were spared"
+    with scenarios {
+  set_time_limit(120s)
+  with_tool(() => {
+    cut_copy(each(1, 2))
+    remove_notes()
+    scenarios.write_file("job.json", room_job(4))
+    simulate(() => { _ = run_command("save kitchen job.json") })
+    expect_revisions(if run_command("print kitchen 3").exit_code == 0 { [1, 2, 4] } else { [1, 2] })
+    expect save_room(4).stdout.ends_with(" revision 3\n")
+    scenarios.power_loss()
+    expect_revisions([1, 2, 4])
+  })
+}
+
+test "it takes its turn with other commands" (other: Concurrent) with scenarios {
+  set_time_limit(120s)
+  with_tool(() => {
+    cut_copy(1)
+    remove_notes()
+    reads: List<Text> = ["print kitchen 1", "print kitchen 2", "print kitchen 3", "print kitchen"]
+    check_concurrent("save kitchen deeper", other.arguments, reads: reads)
+  })
+}
+
+test "a cut copy is refused until both notes are removed" with scenarios {
+  with_tool(() => {
+    cut_copy(1)
+    suffer(each("revisions.end", "last-saved"), :removed, [])
+    expect run_command("history kitchen")
+      == failed_with(3, "job kitchen: its journal has lost its end. {advice}")
+    expect_damaged()
+  })
+}
+
+test "a copy that's damaged before its cut, or has lost its first line, is promised nothing"
+    with scenarios {
+  with_tool(() => {
+    cut_copy(1)
+    suffer("revisions.1", each<Mishap>(:flipped(50), :flipped(200), :flipped(600), :cut(63)), [])
+    if each(false, true) { remove_notes() }
+    expect run_command("history kitchen") == failed_with(3, "job kitchen: the journal is damaged")
+    expect_damaged()
+  })
+}

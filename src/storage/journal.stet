@@ -3,17 +3,21 @@ pub module
 
 import error
 import io
+import system
 import tasks
 import geometry/job { Name }
 import geometry/plan { Plan }
 import server/wal
 import ./history { History, Number, Revision }
+import ./remains
 
 const log_name = "revisions"
 
 // This file has the latest number that a save reported. The log can't always tell that it has lost
 // its end, since that's also what a crash during a save leaves.
 const last_saved_name = "last-saved"
+
+const lost_end = "its journal has lost its end"
 
 pub type JournalError =
   | no_such_job
@@ -27,6 +31,15 @@ fn Saved.number(self) -> Number {
     :added(number) | :unchanged(number) => number
   }
 }
+
+// What's whole in a log that was cut within its copy, which remains.stet describes.
+data Rescue {
+  records: List<List<u8>>,
+  source: Int,  // 0 or 1, for the file that has them
+}
+
+// With a rescue, the log can't be opened until it has been rebuilt.
+data Replayed { count: Int, rescue: Rescue? }
 
 // Saves `plan` as the job's next revision, unless it's the same as the latest.
 pub fn save(data: Path, name: Name, plan: Plan) -> Saved fails JournalError {
@@ -43,13 +56,16 @@ pub fn save(data: Path, name: Name, plan: Plan) -> Saved fails JournalError {
 
   // Opening a log repairs it, which would hide the damage and reuse numbers.
   claim before wal.open_existing(_, _, _) { replay_checked returned _ }
+  claim before rebuild(_, rescue) {
+    last replay_checked returned replayed and replayed.rescue == rescue
+  }
 
   folder: Path = "{data}/{name}.job"
   make_folders(data, folder) catch e { fail JournalError.unavailable(e.unquoted()) }
 
   // The log's own lock refuses a second run, where this one makes it wait.
   _lock = io.lock("{folder}/") catch e { fail JournalError.unavailable(e.unquoted()) }
-  _ = replay_checked(folder, _ => {})
+  if replay_checked(folder, _ => {}).rescue is some(rescue) { rebuild(folder, rescue) }
   var history = History.new()
   var log = wal.open_existing(folder, log_name, record => history.replay(record)) catch e {
     fail log_failure(folder, e)
@@ -80,27 +96,37 @@ pub fn read(data: Path, name: Name, visit: fn(Revision)) fails JournalError {
   }
 
   // A job's first save may have failed after it made the folder.
-  if replay_checked(folder, visit) == 0 { fail JournalError.no_such_job }
+  if replay_checked(folder, visit).count == 0 { fail JournalError.no_such_job }
 
   // A save that was killed may have left its revision unsynced. Once that has been printed, a
   // power cut mustn't free its number for another.
   io.sync_tree(folder) catch e { fail JournalError.unavailable(e.unquoted()) }
 }
 
-// Passes each revision to `visit`, and returns how many there are. It changes nothing, and fails if
+// Passes each revision to `visit`, and says how many there are. It changes nothing, and fails if
 // the journal is damaged.
-fn replay_checked(folder: Path, visit: fn(Revision)) -> Int fails JournalError {
+fn replay_checked(folder: Path, visit: fn(Revision)) -> Replayed fails JournalError {
   claim if succeeds { is_started returned _ }
-  claim if succeeds { last read_last_saved returned number and result >= number }
+  claim if succeeds {
+    last read_last_saved returned number and result.count >= number
+  }
 
-  var history = History.new()
+  var history = History.new(), rescue: Rescue? = none
   if is_started(folder) {
-    wal.read(folder, log_name, record => {
-      if not history.replay(record) { return false }
-      visit(history.latest else panic("a revision was just replayed"))
-      true
-    }) catch e {
-      fail log_failure(folder, e)
+    wal.read(folder, log_name, record => replay(edit history, record, visit)) catch e {
+      if e.cause is not :damaged { fail log_failure(folder, e) }
+      found = find_rescue(folder) else fail log_failure(folder, e)
+      for record in found.records {
+        if not replay(edit history, record, visit) { fail log_failure(folder, e) }
+      }
+
+      // Removing both notes is how a shop accepts the loss.
+      if file_size(folder, "{log_name}.end") is not none
+          or file_size(folder, last_saved_name) is not none {
+        fail shortened(folder, lost_end)
+      }
+
+      rescue = found
     }
   }
 
@@ -109,7 +135,64 @@ fn replay_checked(folder: Path, visit: fn(Revision)) -> Int fails JournalError {
     fail shortened(folder, "revision {saved} was saved, but its journal no longer has it")
   }
 
-  history.count()
+  Replayed { count: history.count(), rescue }
+}
+
+fn replay(edit history: History, record: [u8], visit: fn(Revision)) -> Bool {
+  if not history.replay(record) { return false }
+  visit(history.latest else panic("a revision was just replayed"))
+  true
+}
+
+// Returns none unless the log's newer file was cut within its copy.
+fn find_rescue(folder: Path) -> Rescue? fails JournalError {
+  files = [read_remains(folder, 0), read_remains(folder, 1)]
+  newer = if files[1].generation > files[0].generation { 1 } else { 0 }
+  if not files[newer].is_cut_in_copy { return none }
+
+  // If the save that made the copy was stopped just then, the older file still has the originals.
+  older = 1 - newer
+  source = if files[older].records.size > files[newer].records.size { older } else { newer }
+  Rescue { records: files[source].records, source }
+}
+
+fn read_remains(folder: Path, ending: Int) -> remains.Remains fails JournalError {
+  remains.of(io.read("{folder}/{log_name}.{ending}") catch e {
+    fail JournalError.unavailable(e.unquoted())
+  })
+}
+
+// Writes the rescued records to a new log, and puts its files in place of the old one's.
+fn rebuild(folder: Path, rescue: Rescue) fails JournalError {
+  scratch: Path = "{folder}/rebuilding"
+  {
+    io.remove_tree(scratch)
+    with Log = Silent {} {
+      var log = wal.open_blocking(scratch, log_name, _ => false)
+      for record in rescue.records { log.append(record) }
+    }
+
+    // Their source goes last, so one file or the other has them all if this is stopped.
+    for ending in [1 - rescue.source, rescue.source] {
+      io.copy_file("{scratch}/{log_name}.{ending}", "{folder}/{log_name}.{ending}")
+    }
+
+    io.remove_tree(scratch)
+  } catch e {
+    fail JournalError.unavailable(match e {
+      io.Error(failure) => failure.unquoted()
+      error.Error(failure) => failure.operator_message()
+    })
+  }
+}
+
+// The log would say that it has started an empty journal, which isn't the job's.
+type Silent {}
+
+Silent is Log {
+  fn line(self, _line: LogLine) {}
+  fn record(self, _record: system.LogRecord) {}
+  fn is_enabled(self, _level: system.LogLevel) -> Bool { false }
 }
 
 // The log's own advice for a lost end leaves out last-saved. Only its wording tells that from other
@@ -117,7 +200,7 @@ fn replay_checked(folder: Path, visit: fn(Revision)) -> Int fails JournalError {
 fn log_failure(folder: Path, failure: error.Error) -> JournalError {
   message = failure.operator_message()
   if failure.cause is :damaged and message.contains(" is cut short.") {
-    return shortened(folder, "its journal has lost its end")
+    return shortened(folder, lost_end)
   }
 
   :unavailable(message)
@@ -159,9 +242,9 @@ fn write_last_saved(folder: Path, number: Number) fails JournalError {
 // Returns whether anything was ever written to the job's log, and fails if it has lost a file or
 // all of its bytes. The log finds other damage itself, but would take this for a fresh start.
 fn is_started(folder: Path) -> Bool fails JournalError {
-  sizes = [file_size(folder, "0"), file_size(folder, "1")]
+  sizes = [file_size(folder, "{log_name}.0"), file_size(folder, "{log_name}.1")]
   has_bytes = sizes.any(size => (size else 0) > 0)
-  was_closed = file_size(folder, "end") is not none
+  was_closed = file_size(folder, "{log_name}.end") is not none
 
   // A first save makes both files, then writes to them, and notes the log's end last. So a crash
   // can only leave a file missing, or both empty, while there are no bytes and no note.
@@ -177,12 +260,9 @@ fn is_started(folder: Path) -> Bool fails JournalError {
   true
 }
 
-// Returns none if the log has no such file.
-fn file_size(folder: Path, ending: Str) -> Int? fails JournalError {
-  stat = io.stat("{folder}/{log_name}.{ending}") catch e {
-    fail JournalError.unavailable(e.unquoted())
-  }
-
+// Returns none if the journal has no such file.
+fn file_size(folder: Path, file: Str) -> Int? fails JournalError {
+  stat = io.stat("{folder}/{file}") catch e { fail JournalError.unavailable(e.unquoted()) }
   stat?.size
 }
 
