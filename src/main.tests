@@ -1531,3 +1531,38 @@ test "a copy that's damaged before its cut, or has lost its first line, is promi
     expect_damaged()
   })
 }
+
+test "a shop whose last-saved is damaged is told to remove it, and has every revision back"
+    with scenarios {
+  with_tool(() => {
+    for room in 1..=3 { expect save_room(room).exit_code == 0 }
+    scenarios.write_file("jobs/kitchen.job/last-saved", each("", "garbled\n"))
+    expect run_command("print kitchen") == failed_with(
+      3,
+      "job kitchen: its file last-saved is damaged, but its log has 3 revisions. "
+        + "To go on with those, remove last-saved from jobs/kitchen.job",
+    )
+    expect_damaged()
+
+    suffer("last-saved", :removed, [])
+    expect_revisions([1, 2, 3])
+    expect save_room(4) == printed("saved kitchen revision 4\n")
+  })
+}
+
+test "one that has lost the log's unused file is told to make an empty one" with scenarios {
+  with_tool(() => {
+    for room in 1..=3 { expect save_room(room).exit_code == 0 }
+    suffer("revisions.1", :removed, [])
+    expect run_command("print kitchen") == failed_with(
+      3,
+      "job kitchen: a file of its journal is missing, but the other has every revision that was "
+        + "saved. To go on, make an empty file named revisions.1 in jobs/kitchen.job",
+    )
+    expect_damaged()
+
+    scenarios.write_file("jobs/kitchen.job/revisions.1", "")
+    expect_revisions([1, 2, 3])
+    expect save_room(4) == printed("saved kitchen revision 4\n")
+  })
+}
