@@ -1566,3 +1566,74 @@ test "one that has lost the log's unused file is told to make an empty one" with
     expect save_room(4) == printed("saved kitchen revision 4\n")
   })
 }
+
+type Garble = List<u8> where not it.any(byte => byte.is_digit())
+type Counted = Int where 1 <= it <= 4
+type LastSaved = counts(Counted) | garbled(Garble) | removed
+type LogFate = kept | cut(Spared) | removed
+
+// Does what the journal's refusal says, short of restoring a backup. Returns false if that's
+// nothing.
+fn do_as_told() -> Bool {
+  refusal = run_command("history kitchen")
+  if refusal.exit_code != 3 { return false }
+  expect_damaged()
+  before = journal_contents()
+  for file in journal_files + ["last-saved"] {
+    path: Text = "jobs/kitchen.job/{file}"
+    if refusal.stderr.contains("make an empty file named {file} ") {
+      scenarios.write_file(path, "")
+    }
+
+    is_named = refusal.stderr.cut_text("remove ").1 is some(named) and named.contains(file)
+    if is_named and scenarios.read_file_bytes(path) is not none { scenarios.remove_file(path) }
+  }
+
+  journal_contents() != before
+}
+
+test "whatever befalls a journal's files, it gives the advice that keeps each whole revision" (
+  is_copied: Bool,
+  log: LogFate,
+  spare: Fate,
+  note: Fate,
+  last_saved: LastSaved,
+) with scenarios {
+  set_time_limit(120s)
+  with_tool(() => {
+    for room in 1..=2 { expect save_room(room).exit_code == 0 }
+    if is_copied { save_on_full_disk(3) }
+    expect save_room(3).exit_code == 0
+    (in_use, unused) = if is_copied { (1, 0) } else { (0, 1) }
+
+    if log is :cut(spared) { cut_log(journal_files[in_use], spared) }
+    whole = [1, 2, 3].filter(room => log is not :removed and is_whole(room))
+    if log is :removed { suffer(journal_files[in_use], :removed, []) }
+    for (file, fate) in [(journal_files[unused], spare), (journal_files[2], note)] {
+      if fate is :removed { suffer(file, :removed, []) }
+      if fate is :emptied { cut_log(file, 0) }
+    }
+
+    match last_saved {
+      :counts(number) => scenarios.write_file("jobs/kitchen.job/last-saved", "{number}\n")
+      :garbled(contents) => scenarios.write_file("jobs/kitchen.job/last-saved", contents)
+      :removed => suffer("last-saved", :removed, [])
+    }
+
+    refusal = run_command("history kitchen").stderr
+    has_all_counted = last_saved is :counts(number) and whole.size >= number
+    expect refusal.contains("make an empty file") == (spare is :removed and has_all_counted)
+    if last_saved is :garbled(_) and log is :kept and spare is not :removed {
+      expect refusal.contains("remove last-saved")
+    }
+
+    if refusal.contains("remove last-saved") { expect not whole.is_empty() }
+
+    // A journal with two faults may take two steps.
+    if do_as_told() {
+      _ = do_as_told()
+      expect_revisions(whole)
+      expect save_room(4).stdout == "saved kitchen revision {whole.size + 1}\n"
+    }
+  })
+}
