@@ -97,6 +97,9 @@
 - A damaged journal is reported by every command, and nothing is printed from it, added to it or
   repaired. That includes one that has lost revisions.0 or revisions.1, or any revision that a save
   reported. One that has only lost its end is refused with README.md's advice, and no other.
-- The first save after that advice is followed may write the log anew, in a folder `rebuilding`
+- A damaged last-saved is refused with the advice to remove it only if the log is sound and has a
+  revision. A missing revisions.0 or revisions.1 is refused with the advice to make an empty one
+  only if last-saved has a number, and the other file has every revision up to it.
+- The first save after a journal has lost its end may write the log anew, in a folder `rebuilding`
   inside the job's. One that a killed save leaves behind is never read, and can be removed.
 - A save that fails with "Try again" may have added its revision. Repeating it gives the number.

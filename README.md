@@ -22,10 +22,17 @@ Jobs are kept in ./jobs, or in the folder that `--data DIR` names. A job's first
 standard error that it started a new journal. The exit code is 1 if a cabinet is refused, 2 for a
 mistake in the command or the job file, and 3 for trouble with the disk or a damaged journal.
 
-If a job's journal is damaged, restore the whole of its folder, NAME.job, from a backup. If it has
-only lost its end, you can instead remove revisions.end and last-saved from that folder, and go on
-with the revisions that are left. The lost numbers are then used again. That works for a journal
-from any release, unless it was cut within the first 64 bytes of its file, which spares no revision.
+If a job's journal is refused, the refusal says which of these to do in its folder, NAME.job:
+- If last-saved is damaged and the log is sound, remove last-saved. Every revision is still there.
+- If the log has lost the file that it wasn't using, revisions.0 or revisions.1, make an empty file
+  of that name. Every revision is still there. Do this only if the refusal says to.
+- If the journal has only lost its end, and no backup has what's lost, remove revisions.end and
+  last-saved, and go on with the revisions that are left. The lost numbers are then used again. That
+  works for a journal from any release, unless it was cut within the first 64 bytes of its file,
+  which spares no revision.
+
+If the refusal gives no advice, as for damage before the journal's end, restore the whole folder
+from a backup. That loses the revisions since the backup, and their numbers are used again.
 
 A release from before a cabinet's own `thickness` can't read a job that this one has added a
 revision to.
@@ -147,8 +154,8 @@ as a job is read. A saved revision isn't checked against the rules again when it
 - That revisions read back the same, with no gap in their numbers, after a kill, a power cut or a
   disk error at each step of a save, and when several commands run at once.
 - That every command refuses a journal that's damaged, shortened, emptied or wrongly numbered, or
-  that has lost a file, and leaves it as it is. If the refusal says to remove files, the job can go
-  on once they're removed.
+  that has lost a file, and leaves it as it is. If the refusal says to remove or make a file, the job
+  can then go on, with every revision that's still whole.
 - That a journal that has lost its end keeps each revision that's still whole, even after a killed
   save, a full disk or an earlier loss, and whatever fails in the next save.
 - That a revision from an older planner prints, shows and compares as it was planned, even if it

@@ -108,7 +108,7 @@ pub fn read(data: Path, name: Name, visit: fn(Revision)) fails JournalError {
 fn replay_checked(folder: Path, visit: fn(Revision)) -> Replayed fails JournalError {
   claim if succeeds { is_started returned _ }
   claim if succeeds {
-    last read_last_saved returned number and result.count >= number
+    last read_last_saved returned some(number) and result.count >= number
   }
 
   var history = History.new(), rescue: Rescue? = none
@@ -130,7 +130,7 @@ fn replay_checked(folder: Path, visit: fn(Revision)) -> Replayed fails JournalEr
     }
   }
 
-  saved = read_last_saved(folder)
+  saved = read_last_saved(folder) else fail garbled(folder, history.count())
   if history.count() < saved {
     fail shortened(folder, "revision {saved} was saved, but its journal no longer has it")
   }
@@ -214,11 +214,43 @@ fn shortened(folder: Path, finding: Str) -> JournalError {
   )
 }
 
-// Returns 0 if no number was noted, as after a first save that failed or one by an older release.
-fn read_last_saved(folder: Path) -> Int fails JournalError {
+// Reports a damaged last-saved, beside a sound log of `count` revisions.
+fn garbled(folder: Path, count: Int) -> JournalError {
+  finding = "its file {last_saved_name} is damaged"
+  if count == 0 { return :unavailable(finding) }
+  :unavailable(
+    "{finding}, but its log has {count.with_noun("revision", "revisions")}. "
+      + "To go on with those, remove {last_saved_name} from {folder.display()}"
+  )
+}
+
+// Reports that the log has lost its file 0 or 1. An empty one will do, if that one wasn't in use.
+fn missing(folder: Path, ending: Int) -> JournalError {
+  finding = "a file of its journal is missing"
+  if not (has_all_saved(folder, 1 - ending) catch _ { false }) { return :unavailable(finding) }
+  :unavailable(
+    "{finding}, but the other has every revision that was saved. "
+      + "To go on, make an empty file named {log_name}.{ending} in {folder.display()}"
+  )
+}
+
+// Whether last-saved has a number, and this file of the log has each revision up to it.
+fn has_all_saved(folder: Path, ending: Int) -> Bool fails JournalError {
+  saved = read_last_saved(folder) else return false
+  var history = History.new()
+  for record in read_remains(folder, ending).records {
+    if not history.replay(record) { break }
+  }
+
+  0 < saved <= history.count()
+}
+
+// Returns 0 if no number was noted, as after a first save that failed or one by an older release,
+// and none if the file is damaged.
+fn read_last_saved(folder: Path) -> Int? fails JournalError {
   // A file that can't be read may have any number, so only a missing one counts as none.
-  claim if succeeds {
-    (last io.read returned contents and contents.trim().to_int() == result)
+  claim if succeeds and result is some(number) {
+    (last io.read returned contents and contents.trim().to_int() == number)
       or io.read failed io.Error { reason: :missing, .. }
   }
 
@@ -228,7 +260,7 @@ fn read_last_saved(folder: Path) -> Int fails JournalError {
   }
 
   if text.trim().to_int() is some(number) and number >= 1 { return number }
-  fail JournalError.unavailable("its file {last_saved_name} is damaged")
+  none
 }
 
 fn write_last_saved(folder: Path, number: Number) fails JournalError {
@@ -249,10 +281,7 @@ fn is_started(folder: Path) -> Bool fails JournalError {
   // A first save makes both files, then writes to them, and notes the log's end last. So a crash
   // can only leave a file missing, or both empty, while there are no bytes and no note.
   if not has_bytes and not was_closed { return false }
-  if sizes.has(none) {
-    fail JournalError.unavailable("a file of its journal is missing")
-  }
-
+  if sizes.find(none) is some(ending) { fail missing(folder, ending) }
   if not has_bytes {
     fail JournalError.unavailable("its journal has been emptied")
   }
