@@ -211,6 +211,52 @@ test "an overlay above the thickness is refused, unless a collision is named fir
   })
 }
 
+test "a cup inset above 40 is refused, if the cabinet has a door and no other fault"
+    with scenarios {
+  with_tool(() => {
+    cabinet = `"height": 720, "shelves": [{"from": 320, "to": 330}], "overlay": 16, "hinges": 2`
+    expect preview_base(`"cup_inset": 225`, cabinet)
+      == refused_for("the cup inset 225.0 is more than 40.0")
+    expect preview_base(`"cup_inset": 40.1`, cabinet)
+      == refused_for("the cup inset 40.1 is more than 40.0")
+    expect run_command("save kitchen base") == refused_for("the cup inset 40.1 is more than 40.0")
+    expect preview_base(`"cup_inset": 225`, cabinet.replace("16", "19"))
+      == refused_for("the overlay 19.0 is more than the thickness 18.0")
+
+    expect preview_base(`"cup_inset": 40`, cabinet) == printed("""
+      PART base left-side 720.0 560.0
+      HOLE pin 37.0 320.0 5.0 13.0
+      HOLE pin 523.0 320.0 5.0 13.0
+      HOLE plate 37.0 64.0 5.0 13.0
+      HOLE plate 37.0 96.0 5.0 13.0
+      HOLE plate 37.0 608.0 5.0 13.0
+      HOLE plate 37.0 640.0 5.0 13.0
+      END 6
+      PART base right-side 720.0 560.0
+      HOLE pin 37.0 320.0 5.0 13.0
+      HOLE pin 523.0 320.0 5.0 13.0
+      END 2
+      PART base left-door 716.0 -
+      HOLE cup 40.0 78.0 35.0 13.0
+      HOLE cup 40.0 622.0 35.0 13.0
+      END 2
+
+      """)
+    expect preview_base(`"cup_inset": 225`, cabinet.replace(`"hinges": 2`, `"hinges": 0`))
+      == printed("""
+        PART base left-side 720.0 560.0
+        HOLE pin 37.0 320.0 5.0 13.0
+        HOLE pin 523.0 320.0 5.0 13.0
+        END 2
+        PART base right-side 720.0 560.0
+        HOLE pin 37.0 320.0 5.0 13.0
+        HOLE pin 523.0 320.0 5.0 13.0
+        END 2
+
+        """)
+  })
+}
+
 // Runs a command on a job that has `fit`. Its cabinets are 320 deep, with an overlay of 16.
 fn run_fitted(command: Str, cabinets: [(Str, Str)]) -> CommandResult {
   members = cabinets.map(((name, fields)) => {
