@@ -15,6 +15,7 @@ pub type Fault =
   | tall_door
   | range_emptied(ShelfRange)
   | too_thin
+  | far_cup
 
 pub fn plan(settings: Settings, cabinet: Cabinet) -> List<Part> fails Fault {
   thickness = cabinet.thickness else settings.thickness
@@ -74,6 +75,7 @@ pub fn plan(settings: Settings, cabinet: Cabinet) -> List<Part> fails Fault {
 
   is_bored = not pins.is_empty() or not hinges.is_empty()
   if is_bored and thickness <= settings.hole_depth { fail Fault.too_thin }
+  if doors.any(door => door.holes.any(cup => cup.x > 40)) { fail Fault.far_cup }
   sides + doors
 }
 
@@ -228,7 +230,7 @@ pub type Setback = Int where 200 <= it <= 900
 pub type Gap = Int where 0 <= it <= 400
 pub type Board = Int where 1 <= it <= 200
 pub type HingeOffset = Int where 500 <= it <= 1800
-pub type CupInset = Int where 175 <= it <= 400
+pub type CupInset = Int where 175 <= it <= 450
 pub type Height = Int where 7000 <= it <= 24000
 pub type Depth = Int where 1500 <= it <= 9000
 pub type RangeStart = Int where 100 <= it <= 4000

@@ -20,6 +20,7 @@ pub spec fn is_sound(settings: Settings, cabinet: Cabinet, parts: [Part]) -> Boo
     and no_hole_is_stray(settings, cabinet, parts)
     and keeps_clearance(parts, settings.clearance)
     and no_edge_is_broken(parts)
+    and doors_are_bored_near_edge(parts)
     and no_hole_is_under_a_panel(parts, thickness_of(settings, cabinet))
     and no_door_overhangs(cabinet, parts)
     and none_goes_through(parts, thickness_of(settings, cabinet))
@@ -461,6 +462,16 @@ pub spec fn overlap(one: Hole, other: Hole) -> Bool {
 pub spec fn no_edge_is_broken(parts: [Part]) -> Bool {
   every part in parts {
     every hole in part.holes { is_inside(part, hole) }
+  }
+}
+
+// A door's width isn't known, so no hole in one has its centre more than 40 mm from the hinged
+// edge.
+pub spec fn doors_are_bored_near_edge(parts: [Part]) -> Bool {
+  every door in parts {
+    if not is_side(door.kind) {
+      every hole in door.holes { hole.x.units <= 400 }
+    }
   }
 }
 
