@@ -10,8 +10,8 @@
 1. Every shelf-pin hole is on the 32 mm grid from the system line, in whole tenths of a millimetre.
 2. No hinge cup or plate screw is closer to a shelf-pin hole than the clearance. A job that breaks
    this, after any fitting, is refused, and the refusal names both holes, even if the cabinet also
-   has a hole at an edge or under a panel, too large an overlay, a range with no level left or too
-   thin a board.
+   has a hole at an edge or under a panel, too large an overlay, a range with no level left, too
+   thin a board or too large a cup inset.
 3. The machine is never told to spoil a part, by a hole that runs off its edge, through it or into
    another hole.
 4. A door's cups line up with the plates on its side.
@@ -69,6 +69,8 @@
   order of printing, and the bottom panel if it reaches both.
 - A cabinet that has a door is refused if its overlay is more than its thickness, and the refusal
   gives that figure. With 0 hinges, any overlay is accepted.
+- A cabinet that has a door is refused if the cup inset is more than 40. With 0 hinges, any inset is
+  accepted.
 - A cabinet that has a hole is refused unless its thickness is more than `hole_depth`. With no
   holes, it may be as thin as it likes. The job's own `thickness` has to be more than `hole_depth`,
   even if no cabinet uses it.
@@ -76,7 +78,8 @@
   fault each. A bad shelf range, or rows or cups that touch, come first, since there's then no
   pattern. The rest are judged on the holes that remain after any fitting: all of the cups and
   screws that are too close, each with the nearest pin hole, then a broken edge, a hole under a
-  panel, the overlay, a range with no level left, and last a board that's too thin for its holes.
+  panel, the overlay, a range with no level left, a board that's too thin for its holes, and last
+  the cup inset.
 - `explain` takes the cabinets in the order of printing. Each has a line for every entry of
   `shelves_at` that's off the grid, in the order typed, even a repeated one and even without `fit`.
   Then it has one for each hinge that moved, and one of the levels left out, rising, each once.

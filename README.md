@@ -2,9 +2,10 @@
 
 `boring` plans the 32 mm system holes for a job of cabinets: shelf-pin rows and plate screws in the
 sides, and hinge cups in the doors. It refuses a cup or a screw that's too close to a shelf-pin
-hole, a hole that's under the top or bottom panel or would go through its board, and a door that's
-taller than its cabinet. It can fit the pins and the hinges around each other, and it keeps every
-change to a job as a numbered revision.
+hole, a hole that's under the top or bottom panel or would go through its board, a door that's
+taller than its cabinet, and a cup that's more than 40 mm from its door's hinged edge. It can fit
+the pins and the hinges around each other, and it keeps every change to a job as a numbered
+revision.
 
 ## Running it
 Build it with `stet build -o tmp/boring`, and put it on your PATH. Then:
@@ -63,7 +64,7 @@ most one decimal place. A job's or a cabinet's name has only letters, digits, `-
 | `thickness` | 18 | of the panels and doors, in a cabinet that gives none |
 | `hole_depth` | 13 | of every hole |
 | `hinge_offset` | 80 | from a side's ends to the outer hinges, before they're moved to the grid |
-| `cup_inset` | 22.5 | from a door's hinged edge to a cup's centre |
+| `cup_inset` | 22.5 | from a door's hinged edge to a cup's centre: at most 40, if any cabinet has a door |
 | `plate_setback` | 37 | from a side's front edge to the plate screws |
 | `fit` | `false` | whether to fit the pins and the hinges around each other |
 
@@ -112,7 +113,8 @@ own thickness if it gives one:
 - No cup or plate screw is closer to a pin hole on its side than the clearance, measured as
   [NOTES.md](NOTES.md) says.
 - No hole reaches an edge of its part, goes through it or cuts into a different hole. A door's far
-  edge isn't known, since a job gives no widths.
+  edge isn't known, since a job gives no widths, but no cup's centre is more than 40 mm from the
+  hinged edge.
 - Every hole in a side lies clear between the top and bottom panels, without touching either.
 - No door is taller than its cabinet, or hangs past its top or bottom.
 - Each shelf range is within its cabinet and has a grid line, and neither the pin rows nor the cups

@@ -31,6 +31,8 @@ pub spec fn is_grounded(settings: Settings, cabinet: Cabinet, refusal: Refusal) 
     :goes_through(kind, hole, thickness) => is_wanted(settings, cabinet, kind, hole)
       and thickness == promises.thickness_of(settings, cabinet)
       and hole.depth >= thickness
+    :inset_too_large(inset, limit) =>
+      cabinet.hinges > 0 and inset == settings.cup_inset and limit.units == 400 and inset > limit
   }
 }
 

@@ -117,7 +117,7 @@ pub proof fn has_no_grounds(settings: Settings, cabinet: Cabinet, parts: [Part],
         some_part_has(settings, cabinet, parts, collisions[0].part, collisions[0].hole)
         some_part_has(settings, cabinet, parts, collisions[0].side, collisions[0].pin)
       }
-      :overlay_too_large(_, _) => {
+      :overlay_too_large(_, _) | :inset_too_large(_, _) => {
         prove promises.has_door(cabinet, :left_door) or promises.has_door(cabinet, :right_door)
         prove any door in parts { not is_side(door.kind) }
       }

@@ -14,6 +14,9 @@ import ./promises
 import ./refusal { Refusal }
 import ./spacing
 
+// A job gives no widths, so this stands in for a door's far edge.
+const max_cup_inset: Length = 40
+
 // A job and each cabinet's parts. A Plan comes from `plan_job`, or is read back from a journal, so
 // a job can't be printed or saved until it has passed its checks.
 pub type Plan { pub readonly job: Job, pub readonly parts: Map<Name, List<Part>> }
@@ -80,6 +83,9 @@ fn plan_cabinet(settings: Settings, cabinet: Cabinet) -> List<Part> fails Refusa
   emptied = cabinet.shelves.first_where(range => not parts[0].has_pin(range.from, range.to))
   if emptied is some(range) { fail Refusal.range_emptied(range) }
   check_depths(parts, thickness)
+  if cabinet.hinges > 0 and settings.cup_inset > max_cup_inset {
+    fail Refusal.inset_too_large(settings.cup_inset, max_cup_inset)
+  }
 
   proof spacing.holes_are_apart(settings, cabinet, parts)
   proof levels.shelves_are_kept(settings, cabinet, parts)

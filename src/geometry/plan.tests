@@ -259,6 +259,13 @@ test "too thin a board is named only if there's no other fault" {
   expect verdict(Cabinet { ..thin, shelves: [behind_hinge] }, fitted).ends_with("no level left")
 }
 
+test "too large a cup inset comes after even that, on whichever side the door hangs" {
+  slipped = Settings { cup_inset: 225 }
+  door = Cabinet { ..base, overlay: 10, hinged: each(Hinged.all) }
+  expect verdict(door, slipped) == "the cup inset 225.0 is more than 40.0"
+  expect verdict(Cabinet { ..door, thickness: 12 }, slipped).ends_with("the thickness 12.0")
+}
+
 test "a job is refused whole, with each cabinet that's at fault" {
   cabinets = Map.of_pairs<Name, Cabinet>([
     ("shallow", Cabinet { ..base, depth: 60 }),
@@ -288,6 +295,7 @@ fn fault_of(refusal: Refusal) -> Fault {
     :overlay_too_large(_, _) => :tall_door
     :range_emptied(range) => :range_emptied(range)
     :goes_through(_, _, _) => :too_thin
+    :inset_too_large(_, _) => :far_cup
   }
 }
 

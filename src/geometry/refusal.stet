@@ -16,6 +16,7 @@ pub type Refusal =
   | overlay_too_large(overlay: Mm, thickness: Mm)
   | range_emptied(ShelfRange)
   | goes_through(PartKind, Hole, thickness: Mm)
+  | inset_too_large(inset: Mm, limit: Mm)
 
 // Returns a line for each fault.
 pub fn Refusal.reasons(self) -> List<Text> {
@@ -37,6 +38,7 @@ pub fn Refusal.reasons(self) -> List<Text> {
       "{hole.description(part)} is {hole.depth} deep, "
         + "and would go through the thickness {thickness}",
     ]
+    :inset_too_large(inset, limit) => ["the cup inset {inset} is more than {limit}"]
   }
 }
 
