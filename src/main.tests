@@ -639,6 +639,80 @@ test "a revision prints, shows and compares as it did, whatever the rules now re
   })
 }
 
+test "print warns of a revision that would now be refused, and no other command does"
+    with scenarios {
+  with_tool(() => {
+    for (file, contents) in unchecked_journal {
+      scenarios.write_file("jobs/utility.job/{file}", contents)
+    }
+
+    for command in ["print utility 2", "print utility"] {
+      outcome = run_command(command)
+      expect outcome.exit_code == 0
+      expect outcome.stderr
+        == "boring: warning: cabinet base would now be refused: the overlay 160.0 is more than the thickness 18.0\n"
+    }
+
+    expect run_command("print utility 1").stderr
+      == "boring: warning: cabinet base would now be refused: the plate screw at x=37.0 y=704.0 on left-side would run into the top panel\n"
+    for command in [
+      "show utility 2", "history utility", "diff utility 1 2", "save utility wall", "print utility",
+    ] {
+      outcome = run_command(command)
+      expect outcome.exit_code == 0 and outcome.stderr == ""
+    }
+  })
+}
+
+// The last release with no limit on the cup inset saved this job, and printed it so.
+const scullery_journal = embed "samples/scullery.job/"
+
+test "a revision with too large a cup inset prints as it did, with a warning for each door"
+    with scenarios {
+  with_tool(() => {
+    for (file, contents) in scullery_journal {
+      scenarios.write_file("jobs/scullery.job/{file}", contents)
+    }
+
+    expect run_command("print scullery") == CommandResult {
+      stdout: """
+        JOB scullery 1
+        PART base left-side 720.0 560.0
+        HOLE plate 37.0 64.0 5.0 13.0
+        HOLE plate 37.0 96.0 5.0 13.0
+        HOLE plate 37.0 608.0 5.0 13.0
+        HOLE plate 37.0 640.0 5.0 13.0
+        END 4
+        PART base right-side 720.0 560.0
+        END 0
+        PART base left-door 716.0 -
+        HOLE cup 225.0 78.0 35.0 13.0
+        HOLE cup 225.0 622.0 35.0 13.0
+        END 2
+        PART open left-side 720.0 320.0
+        END 0
+        PART open right-side 720.0 320.0
+        END 0
+        PART flap left-side 400.0 320.0
+        END 0
+        PART flap right-side 400.0 320.0
+        HOLE plate 37.0 192.0 5.0 13.0
+        HOLE plate 37.0 224.0 5.0 13.0
+        END 2
+        PART flap right-door 396.0 -
+        HOLE cup 225.0 206.0 35.0 13.0
+        END 1
+
+        """,
+      stderr: """
+        boring: warning: cabinet base would now be refused: the cup inset 225.0 is more than 40.0
+        boring: warning: cabinet flap would now be refused: the cup inset 225.0 is more than 40.0
+
+        """,
+    }
+  })
+}
+
 // The last release before `shelves_at` and `fit` saved this job file as revision 1.
 const study_journal = embed "samples/study.job/"
 

@@ -1,0 +1,2 @@
+
+2528735041 510 2 1 15
