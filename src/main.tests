@@ -1,6 +1,9 @@
 // These tests run the real main on a simulated machine.
 import bytes
 import tasks
+import geometry/job { Cabinet, Hinged, Job }
+import geometry/model { Sketch }
+import geometry/plan { unchecked }
 import server/wal
 import server/scenarios {
   CommandResult, check_all_or_nothing, check_concurrent, run_command, start_command,
@@ -713,6 +716,30 @@ test "a revision with too large a cup inset prints as it did, with a warning for
   })
 }
 
+type Hinges = Size where it <= 5
+
+test "whatever job was saved, print warns with just the lines that would refuse it today" (
+  sketch: Sketch,
+  hinges: [Hinges; 2],
+  hinged: Hinged,
+) with scenarios {
+  cabinets = Map.of_pairs<Name, Cabinet>([
+    ("first", sketch.cabinet(hinges[0], hinged)),
+    ("second", sketch.cabinet(hinges[1], hinged)),
+  ])
+  saved = Job { settings: sketch.settings(), cabinets }
+  with_kitchen(() => {
+    append_revision(Revision { number: 2, saved_at: Moment.epoch(), plan: unchecked(saved) })
+    refusal = run_on("preview", saved.file_text()).stderr
+    expect run_command("print kitchen 2") == CommandResult {
+      stdout: "JOB kitchen 2\n",
+      stderr: refusal
+        .replace("boring: ", "boring: warning: ")
+        .replace(" is refused", " would now be refused"),
+    }
+  })
+}
+
 // The last release before `shelves_at` and `fit` saved this job file as revision 1.
 const study_journal = embed "samples/study.job/"
 
@@ -1417,6 +1444,14 @@ test "what a failed first save leaves behind is never taken for damage" with sce
   })
 }
 
+// Writes to the kitchen's log as a save would, but with no checks.
+fn append_revision(revision: Revision) {
+  scenarios.main_host().run_function(() => {
+    var log = wal.open_blocking("jobs/kitchen.job", "revisions", _ => true) catch e { panic("{e}") }
+    log.append(bytes.encode(revision)) catch e { panic("{e}") }
+  })
+}
+
 test "a log whose numbers repeat or skip is damaged, though each record is whole" with scenarios {
   with_kitchen(() => {
     stray = Revision {
@@ -1425,14 +1460,7 @@ test "a log whose numbers repeat or skip is damaged, though each record is whole
       plan: plan.plan_job(job.parse(wall)),
     }
 
-    scenarios.main_host().run_function(() => {
-      var log = wal.open_blocking("jobs/kitchen.job", "revisions", _ => true) catch e {
-        panic("{e}")
-      }
-
-      log.append(bytes.encode(stray)) catch e { panic("{e}") }
-    })
-
+    append_revision(stray)
     expect_damaged()
   })
 }

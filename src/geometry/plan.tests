@@ -372,3 +372,6 @@ test "so is a cabinet whose inner hinges are crowded by asked levels and by each
     expect_as_model(Settings { clearance: model.length(clearance) }, cabinet)
   }
 }
+
+// Returns a plan such as a release with other rules might have saved, though with no parts.
+pub fn unchecked(job: Job) -> Plan { Plan { job, parts: Map() } }
