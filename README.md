@@ -42,6 +42,11 @@ The refusal of a hinge that's too close names both holes:
 
     boring: cabinet base is refused: the hinge cup at x=22.5 y=622.0 on left-door is closer than 5.0 mm to the shelf-pin hole at x=37.0 y=608.0 on left-side
 
+A saved revision always prints as it was planned, with exit code 0. If today's rules would refuse
+it, `print` also gives each line of that refusal as a warning, on standard error:
+
+    boring: warning: cabinet base would now be refused: the overlay 160.0 is more than the thickness 18.0
+
 ## A job file
 It's JSON, as in [examples/kitchen.json](examples/kitchen.json). Lengths are in millimetres, with at
 most one decimal place. A job's or a cabinet's name has only letters, digits, `-` and `_`.
@@ -144,7 +149,8 @@ For revisions, the first three rules are proved only in part:
 
 The proofs don't cover reading a job file or turning its holes into printed lines, and they don't
 rule out a panic. The limits on a length, a name and the job's hole depth are checked at run time,
-as a job is read. A saved revision isn't checked against the rules again when it's printed.
+as a job is read. When a revision is printed, its job is planned again to decide on a warning, but
+its saved holes aren't checked.
 
 ## What's only tested
 - That the planner doesn't panic, which of several faults it reports, and which of several holes
@@ -163,6 +169,7 @@ as a job is read. A saved revision isn't checked against the rules again when it
 - That a revision from an older planner prints, shows and compares as it was planned, even if it
   would now be refused, and that `fit`, `shelves_at` and a cabinet's `thickness` don't make an old
   job a new revision.
+- That `print` warns of just the faults that would refuse a revision's job today.
 - Reading job files, the wording of refusals and the printed lines.
 - That a diff names each field that changed, and has exactly the lines by which two printed
   revisions differ.

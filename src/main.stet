@@ -42,13 +42,15 @@ fn plan_file(file: cli.File) -> Plan fails Failure {
     fail failure(:bad_request, "{file.text()}: {message}")
   }
 
-  plan.plan_job(entered) catch JobRefused { cabinets } {
-    lines = cabinets.flat_map(((name, refusal)) => {
-      refusal.reasons().map(reason => "cabinet {name} is refused: {reason}")
-    })
-
-    fail Failure { fault: :refused, lines }
+  plan.plan_job(entered) catch refused {
+    fail Failure { fault: :refused, lines: refusal_lines(refused, "is refused") }
   }
+}
+
+fn refusal_lines(refused: JobRefused, verdict: Str) -> List<Text> {
+  refused.cabinets.flat_map(((name, refusal)) => {
+    refusal.reasons().map(reason => "cabinet {name} {verdict}: {reason}")
+  })
 }
 
 fn journal_failure(name: Name, cause: JournalError) -> Failure {
@@ -83,6 +85,19 @@ fn load(data: Path, name: Name, number: Number?) -> Revision fails Failure {
   )
 }
 
+// Returns a revision's patterns as they were saved, and warns if today's rules would refuse its
+// job.
+fn print(data: Path, name: Name, number: Number?) -> Text fails Failure {
+  saved = load(data, name, number)
+  _ = plan.plan_job(saved.plan.job) catch refused {
+    for line in refusal_lines(refused, "would now be refused") {
+      io.print_error("boring: warning: {line}")
+    }
+  }
+
+  listing.revision(name, saved)
+}
+
 fn list_revisions(data: Path, name: Name) -> Text fails Failure {
   var text = ""
   journal.read(data, name, revision => text.add("{listing.summary(revision)}\n")) catch e {
@@ -99,7 +114,7 @@ fn run(options: Options) -> Text fails Failure {
     :preview(file) => listing.patterns(plan_file(file))
     :explain(file) => listing.explanation(plan_file(file))
     :save(name, file) => save(data, name, file)
-    :print(name, number) => listing.revision(name, load(data, name, number))
+    :print(name, number) => print(data, name, number)
     :show(name, number) => load(data, name, number).plan.job.file_text()
     :history(name) => list_revisions(data, name)
     :diff(name, from, to) =>
