@@ -43,6 +43,24 @@ expect_count 200 '20 cabinets' listed
 "$PROGRAM" print house 7 > printed
 expect_count 20 'left-side 2100.0 407.0' printed
 
+# The journal loses its end twice. Going on from a loss copies the log to its other file, so one of
+# the two is within a copy. The file in use is the larger.
+for _ in 1 2; do
+  log=$(ls -S jobs/house.job/revisions.[01] | head -n 1)
+  head -c $(($(wc -c < "$log") * 3 / 4)) "$log" > shortened
+  cat shortened > "$log"
+  code=0
+  "$PROGRAM" print house 7 > /dev/null 2> refusal || code=$?
+  [ "$code" = 3 ]
+  expect_count 1 'has lost its end' refusal
+  rm jobs/house.job/revisions.end jobs/house.job/last-saved
+  "$PROGRAM" print house 7 | cmp - printed
+  left=$("$PROGRAM" history house | wc -l)
+  [ "$left" -gt 100 ]
+  [ "$("$PROGRAM" save house next.json)" = "saved house revision $((left + 1))" ]
+done
+"$PROGRAM" print house 7 | cmp - printed
+
 # Every one of 150 hinges is in the pin row, so each door's cups and screws are all named.
 cat > tall.json <<END
 {"cabinets": {"tall": {"height": 10000, "depth": 10000, "overlay": 16, "hinges": 150,
