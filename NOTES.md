@@ -1,10 +1,7 @@
 # Notes
 
 ## Open questions about the spec
-- May a cabinet be no thicker than `hole_depth`? The ticket lets a cabinet have any thickness, and
-  keeps the job's hole sizes, so 13 mm holes would go through a 12 mm board. Rule 3 forbids that, so
-  such a cabinet is refused if it has any hole. To use that board, the designer has to lower
-  `hole_depth` for the whole job. Should a cabinet have its own hole depth too?
+None.
 
 ## Rules that must always hold
 1. Every shelf-pin hole is on the 32 mm grid from the system line, in whole tenths of a millimetre.
@@ -73,7 +70,8 @@
   accepted.
 - A cabinet that has a hole is refused unless its thickness is more than `hole_depth`. With no
   holes, it may be as thin as it likes. The job's own `thickness` has to be more than `hole_depth`,
-  even if no cabinet uses it.
+  even if no cabinet uses it. There's no least amount of board that has to remain, and a cabinet has
+  no hole depth of its own.
 - One refused cabinet refuses the whole job. The refusal lists every such cabinet, with one kind of
   fault each. A bad shelf range, or rows or cups that touch, come first, since there's then no
   pattern. The rest are judged on the holes that remain after any fitting: all of the cups and
@@ -98,10 +96,11 @@
 - Printing never writes. So a revision whose save was killed can print, but its loss can go
   unnoticed until the job's next save.
 - One account keeps the jobs. The log's files can be read only by the account that made them.
-- Commands on one job wait for a save that's under way.
+- Commands on one job wait for a save that's under way, and a save waits for any that are reading.
 - A damaged journal is reported by every command, and nothing is printed from it, added to it or
   repaired. That includes one that has lost revisions.0 or revisions.1, or any revision that a save
-  reported. One that has only lost its end is refused with README.md's advice, and no other.
+  reported. One that has only lost its end is refused with README.md's advice for that, and no
+  other. Damage before its end gets no advice, and needs a backup.
 - A damaged last-saved is refused with the advice to remove it only if the log is sound and has a
   revision. A missing revisions.0 or revisions.1 is refused with the advice to make an empty one
   only if last-saved has a number, and the other file has every revision up to it.

@@ -145,7 +145,7 @@ For revisions, the first three rules are proved only in part:
   last-saved before it reports, and that a job is neither printed nor saved if it has fewer
   revisions than that file says, or if the file is there but can't be read. That the file holds the
   number that was reported is only tested.
-- Reading a job only reads, locks and syncs its files.
+- Reading a job only reads, locks and syncs its files, even one that has lost its end.
 
 The proofs don't cover reading a job file or turning its holes into printed lines, and they don't
 rule out a panic. The limits on a length, a name and the job's hole depth are checked at run time,

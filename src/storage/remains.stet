@@ -1,7 +1,8 @@
 // Reads what's left of one of the log's two files, for the cases that server/wal only refuses.
 //
-// After a save that didn't end cleanly, the log copies its records into its other file, and goes on
-// there. It takes a cut within that copy for damage, and then gives up none of its records.
+// Unless the log finds that it was closed cleanly, it copies its records into its other file, and
+// goes on there. That follows a kill, a full disk or a lost end, and now and then an ordinary save.
+// It takes a cut within that copy for damage, and then gives up none of its records.
 //
 // The log doesn't document its files, so remains.tests compares this with what it writes. Each line
 // that isn't blank is a CRC-32C of the rest of the line, a space, and one of these:
