@@ -91,8 +91,8 @@ None.
   The order of the cabinets in the file doesn't count as a change. A newer planner's holes do.
 - A revision keeps the patterns that were planned for it, and prints those even if the planner changes.
   Saving its job again is refused if today's rules refuse it, even if it's the latest revision.
-- `print` warns, before the patterns, if today's rules would refuse the revision's job. It doesn't if
-  they'd only give it other holes. No other command warns.
+- `print` warns, before the patterns, if today's rules would refuse the revision's job. It doesn't
+  if they'd only give it other holes. No other command warns.
 - Printing never writes. So a revision whose save was killed can print, but its loss can go
   unnoticed until the job's next save.
 - One account keeps the jobs. The log's files can be read only by the account that made them.

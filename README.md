@@ -137,7 +137,8 @@ For every job that it refuses:
 For revisions, the first three rules are proved only in part:
 - Each change gets the next number, starting at 1. It's proved that a journal is read only in that
   order, and that a save either adds one revision after the latest, with the new job and its
-  patterns, or finds that the latest is the same. Finding the latest revision is only tested.
+  patterns, or finds that the latest is the same. Finding the latest revision is only tested, and so
+  is writing the log anew after it has lost its end.
 - A revision is on the disk before its number is reported. It's proved that a save writes, then
   waits for the disk, and reports only if that wait succeeds. That the wait covers the new revision
   is only tested.
@@ -162,8 +163,8 @@ its saved holes aren't checked.
 - That revisions read back the same, with no gap in their numbers, after a kill, a power cut or a
   disk error at each step of a save, and when several commands run at once.
 - That every command refuses a journal that's damaged, shortened, emptied or wrongly numbered, or
-  that has lost a file, and leaves it as it is. If the refusal says to remove or make a file, the job
-  can then go on, with every revision that's still whole.
+  that has lost a file, and leaves it as it is. If the refusal says to remove or make a file, the
+  job can then go on, with every revision that's still whole.
 - That a journal that has lost its end keeps each revision that's still whole, even after a killed
   save, a full disk or an earlier loss, and whatever fails in the next save.
 - That a revision from an older planner prints, shows and compares as it was planned, even if it
@@ -176,8 +177,8 @@ its saved holes aren't checked.
 
 Damage can go unseen, and a lost number be used again, only for revisions that last-saved doesn't
 count. That's one whose save failed or was killed, even if it has been printed since, and all of a
-job's if that file is lost or an older release saved them. The job's next save counts them all. A
-whole folder that's put back from an old backup looks sound, too.
+job's if that file is lost or removed, or an older release saved them. The job's next save counts
+them all. A whole folder that's put back from an old backup looks sound, too.
 
 Each command replays the job's whole journal. That takes under a second for two revisions of 5,000
 cabinets, or for 200 revisions of 20.
