@@ -61,6 +61,12 @@ fn with_kitchen(scene: fn()) {
   })
 }
 
+// Runs a command on a job file that has this text.
+fn run_on(command: Str, source: Str) -> CommandResult {
+  scenarios.write_file("job.json", source)
+  run_command("{command} job.json")
+}
+
 fn printed(text: Str) -> CommandResult { CommandResult { stdout: text } }
 
 fn failed_with(exit_code: Int, message: Str) -> CommandResult {
@@ -110,8 +116,8 @@ test "a shop's own settings reach the machine, and are kept with the revision" w
     expect run_command("save kitchen own") == printed("saved kitchen revision 2\n")
     expect run_command("print kitchen") == printed("JOB kitchen 2\n" + own_shop_patterns)
 
-    scenarios.write_file("shown", run_command("show kitchen").stdout)
-    expect run_command("save kitchen shown") == printed("kitchen is unchanged from revision 2\n")
+    expect run_on("save kitchen", run_command("show kitchen").stdout)
+      == printed("kitchen is unchanged from revision 2\n")
 
     // This moves no hole, but it's still a change.
     scenarios.write_file("wider", own_shop.replace(`"clearance": 4`, `"clearance": 4.1`))
@@ -141,13 +147,13 @@ test "a refusal has a line for each cabinet that's at fault" with scenarios {
   })
 }
 
-// Previews a job of one cabinet, "base", whose depth is 560.
+// Returns a job of one cabinet, "base", whose depth is 560.
+fn base_job(settings: Str, cabinet: Str) -> Text {
+  `{"settings": {` + settings + `}, "cabinets": {"base": {"depth": 560, ` + cabinet + "}}}"
+}
+
 fn preview_base(settings: Str, cabinet: Str) -> CommandResult {
-  scenarios.write_file(
-    "base",
-    `{"settings": {` + settings + `}, "cabinets": {"base": {"depth": 560, ` + cabinet + "}}}",
-  )
-  run_command("preview base")
+  run_on("preview", base_job(settings, cabinet))
 }
 
 fn refused_for(reason: Str) -> CommandResult { failed_with(1, "cabinet base is refused: {reason}") }
@@ -222,7 +228,8 @@ test "a cup inset above 40 is refused, if the cabinet has a door and no other fa
       == refused_for("the cup inset 225.0 is more than 40.0")
     expect preview_base(`"cup_inset": 40.1`, cabinet)
       == refused_for("the cup inset 40.1 is more than 40.0")
-    expect run_command("save kitchen base") == refused_for("the cup inset 40.1 is more than 40.0")
+    expect run_on("save kitchen", base_job(`"cup_inset": 40.1`, cabinet))
+      == refused_for("the cup inset 40.1 is more than 40.0")
     expect preview_base(`"cup_inset": 225`, cabinet.replace("16", "19"))
       == refused_for("the overlay 19.0 is more than the thickness 18.0")
 
@@ -260,20 +267,19 @@ test "a cup inset above 40 is refused, if the cabinet has a door and no other fa
   })
 }
 
-// Runs a command on a job that has `fit`. Its cabinets are 320 deep, with an overlay of 16.
-fn run_fitted(command: Str, cabinets: [(Str, Str)]) -> CommandResult {
+// Returns a job that has `fit`. Its cabinets are 320 deep, with an overlay of 16.
+fn fitted_job(cabinets: [(Str, Str)]) -> Text {
   members = cabinets.map(((name, fields)) => {
     `"` + name + `": {"depth": 320, "overlay": 16, ` + fields + "}"
   })
 
-  scenarios.write_file("fitted", with_fit(`{"cabinets": {` + members.join(", ") + "}}"))
-  run_command("{command} fitted")
+  with_fit(`{"cabinets": {` + members.join(", ") + "}}")
 }
 
 test "with fit, a range makes way for a hinge, on both sides" with scenarios {
   with_tool(() => {
     cabinet = `"height": 900, "hinges": 3, "shelves": [{"from": 400, "to": 530}]`
-    expect run_fitted("preview", [("wall", cabinet)]) == printed("""
+    expect run_on("preview", fitted_job([("wall", cabinet)])) == printed("""
       PART wall left-side 900.0 320.0
       HOLE pin 37.0 416.0 5.0 13.0
       HOLE pin 37.0 512.0 5.0 13.0
@@ -307,7 +313,7 @@ test "what can't be fitted is refused" with scenarios {
     command = each("preview", "explain")
     low_shelf =
       `"height": 720, "hinges": 2, "shelves": [{"from": 0, "to": 720}], "shelves_at": [100]`
-    outcome = run_fitted(command, [("base", low_shelf)])
+    outcome = run_on(command, fitted_job([("base", low_shelf)]))
     expect outcome.exit_code == 1 and outcome.stdout == ""
     expect outcome.stderr.lines() == [
       "boring: cabinet base is refused: the plate screw at x=37.0 y=96.0 on left-side is closer than 5.0 mm to the shelf-pin hole at x=37.0 y=96.0 on left-side",
@@ -315,7 +321,8 @@ test "what can't be fitted is refused" with scenarios {
     ]
 
     shelves = `[{"from": 150, "to": 300}, {"from": 440, "to": 490}]`
-    expect run_fitted(command, [("wall", `"height": 900, "hinges": 3, "shelves": ` + shelves)])
+    emptied = fitted_job([("wall", `"height": 900, "hinges": 3, "shelves": ` + shelves)])
+    expect run_on(command, emptied)
       == failed_with(1, "cabinet wall is refused: the shelf range 440.0 to 490.0 has no level left")
   })
 }
@@ -339,7 +346,7 @@ test "explain tells each cabinet's shelves, hinges and lost levels" with scenari
           + `"shelves_at": [672, 704, 736, 768, 1376, 1344, 1312]`,
       ),
     ]
-    expect run_fitted("explain", cabinets) == printed("""
+    expect run_on("explain", fitted_job(cabinets)) == printed("""
       wall: shelf 450.0 is bored at 448.0
       wall: hinge 2 moved from 464.0 to 496.0
       wall: left out 0.0, 64.0, 96.0, 480.0, 512.0, 800.0, 832.0, 896.0
@@ -386,11 +393,6 @@ const mixed_boards = """
       "hinged": "right", "thickness": 16}
   }}
   """
-
-fn run_on(command: Str, source: Str) -> CommandResult {
-  scenarios.write_file("job.json", source)
-  run_command("{command} job.json")
-}
 
 test "each cabinet's doors are cut for its own thickness, or else the job's" with scenarios {
   with_tool(() => {
@@ -470,7 +472,7 @@ test "explain lists the levels that each cabinet's own panels are in the way of"
     open = `"height": 724, "hinges": 0, "shelves": [{"from": 0, "to": 724}]`
     heavy = open + `, "thickness": 29.5`
     light = open + `, "thickness": 16`
-    expect run_fitted("explain", [("heavy", heavy), ("plain", open), ("light", light)])
+    expect run_on("explain", fitted_job([("heavy", heavy), ("plain", open), ("light", light)]))
       == printed("""
         heavy: left out 0.0, 32.0, 704.0
         plain: left out 0.0, 704.0
@@ -526,18 +528,24 @@ test "a revision's job file can be saved again, to go back to it" with scenarios
     _ = run_command("save kitchen deeper")
     shown = run_command("show kitchen 1").stdout
     expect shown.contains(`"depth": 300.5`) and shown.contains(`"clearance": 5.0`)
-    scenarios.write_file("shown", shown)
-    expect run_command("save kitchen shown") == printed("saved kitchen revision 3\n")
+    expect run_on("save kitchen", shown) == printed("saved kitchen revision 3\n")
     expect run_command("print kitchen 3") == printed("JOB kitchen 3\n" + wall_patterns)
   })
 }
 
-// The first release saved this job, and put the hinge of its second revision at 336 and not 368.
-const old_journal = embed "samples/hall.job/"
+// These jobs' folders are just as earlier releases wrote them.
+const samples = embed "samples/"
 
+fn install_sample(name: Str) {
+  files = samples.filter(((path, _)) => path.starts_with("{name}.job/"))
+  expect not files.is_empty()
+  for (path, contents) in files { scenarios.write_file("jobs/{path}", contents) }
+}
+
+// The first release saved this job, and put the hinge of its second revision at 336 and not 368.
 test "a revision prints as it was planned, though the planner has changed since" with scenarios {
   with_tool(() => {
-    for (file, contents) in old_journal { scenarios.write_file("jobs/hall.job/{file}", contents) }
+    install_sample("hall")
     as_bored = """
       JOB hall 2
       PART flap left-side 704.1 300.0
@@ -554,8 +562,8 @@ test "a revision prints as it was planned, though the planner has changed since"
     expect run_command("print hall") == printed(as_bored)
 
     // The same job now has other holes, so saving it again is a change.
-    scenarios.write_file("shown", run_command("show hall").stdout)
-    expect run_command("save hall shown") == printed("saved hall revision 3\n")
+    expect run_on("save hall", run_command("show hall").stdout)
+      == printed("saved hall revision 3\n")
     expect run_command("print hall 2") == printed(as_bored)
     expect run_command("diff hall 2 3").stdout.lines() == [
       "  PART flap left-side 704.1 300.0",
@@ -570,15 +578,10 @@ test "a revision prints as it was planned, though the planner has changed since"
 
 // A release that checked neither the panels nor the overlay saved this job. Revision 1 has a screw
 // under the top panel, and revision 2 a door that's taller than its cabinet.
-const unchecked_journal = embed "samples/utility.job/"
-
 test "a revision prints, shows and compares as it did, whatever the rules now refuse"
     with scenarios {
   with_tool(() => {
-    for (file, contents) in unchecked_journal {
-      scenarios.write_file("jobs/utility.job/{file}", contents)
-    }
-
+    install_sample("utility")
     expect run_command("print utility 1").stdout == """
       JOB utility 1
       PART base left-side 720.0 560.0
@@ -634,8 +637,7 @@ test "a revision prints, shows and compares as it did, whatever the rules now re
 
     // Neither can be saved again, not even the latest, but the job can go on from them.
     for number in [1, 2] {
-      scenarios.write_file("shown", run_command("show utility {number}").stdout)
-      expect run_command("save utility shown").exit_code == 1
+      expect run_on("save utility", run_command("show utility {number}").stdout).exit_code == 1
     }
 
     expect run_command("save utility wall") == printed("saved utility revision 3\n")
@@ -645,10 +647,7 @@ test "a revision prints, shows and compares as it did, whatever the rules now re
 test "print warns of a revision that would now be refused, and no other command does"
     with scenarios {
   with_tool(() => {
-    for (file, contents) in unchecked_journal {
-      scenarios.write_file("jobs/utility.job/{file}", contents)
-    }
-
+    install_sample("utility")
     for command in ["print utility 2", "print utility"] {
       outcome = run_command(command)
       expect outcome.exit_code == 0
@@ -668,15 +667,10 @@ test "print warns of a revision that would now be refused, and no other command 
 }
 
 // The last release with no limit on the cup inset saved this job, and printed it so.
-const scullery_journal = embed "samples/scullery.job/"
-
 test "a revision with too large a cup inset prints as it did, with a warning for each door"
     with scenarios {
   with_tool(() => {
-    for (file, contents) in scullery_journal {
-      scenarios.write_file("jobs/scullery.job/{file}", contents)
-    }
-
+    install_sample("scullery")
     expect run_command("print scullery") == CommandResult {
       stdout: """
         JOB scullery 1
@@ -741,8 +735,6 @@ test "whatever job was saved, print warns with just the lines that would refuse 
 }
 
 // The last release before `shelves_at` and `fit` saved this job file as revision 1.
-const study_journal = embed "samples/study.job/"
-
 const study = """
   \{"cabinets": \{"wall": \{
     "height": 900, "depth": 320, "overlay": 16, "hinges": 3, "shelves": [\{"from": 500, "to": 550}]
@@ -788,37 +780,36 @@ fn with_fit(source: Str) -> Text {
   source.replace(`"cabinets"`, `"settings": {"fit": true}, "cabinets"`)
 }
 
-fn save_study(source: Str) -> Text {
-  scenarios.write_file("study", source)
-  run_command("save study study").stdout
-}
-
 test "an older release's job shows as it did, and is unchanged until a new field is"
     with scenarios {
   with_tool(() => {
-    for (file, contents) in study_journal {
-      scenarios.write_file("jobs/study.job/{file}", contents)
-    }
-
+    install_sample("study")
     expect run_command("show study") == printed(study_shown)
-    expect save_study(study) == "study is unchanged from revision 1\n"
-    expect save_study(with_shelves_at(study, "[]")) == "study is unchanged from revision 1\n"
+    expect run_on("save study", study) == printed("study is unchanged from revision 1\n")
+    expect run_on("save study", with_shelves_at(study, "[]"))
+      == printed("study is unchanged from revision 1\n")
 
     // None of these moves a hole.
-    expect save_study(with_shelves_at(study, "[512, 540]")) == "saved study revision 2\n"
-    expect save_study(with_shelves_at(study, "[540, 512]")) == "saved study revision 3\n"
-    expect save_study(run_command("show study").stdout) == "study is unchanged from revision 3\n"
+    expect run_on("save study", with_shelves_at(study, "[512, 540]"))
+      == printed("saved study revision 2\n")
+    expect run_on("save study", with_shelves_at(study, "[540, 512]"))
+      == printed("saved study revision 3\n")
+    expect run_on("save study", run_command("show study").stdout)
+      == printed("study is unchanged from revision 3\n")
     expect run_command("diff study 1 3")
       == printed("cabinet wall: shelves_at [] -> [540.0, 512.0]\n")
-    expect save_study(with_fit(with_shelves_at(study, "[540, 512]"))) == "saved study revision 4\n"
-    expect save_study(run_command("show study").stdout) == "study is unchanged from revision 4\n"
+    expect run_on("save study", with_fit(with_shelves_at(study, "[540, 512]")))
+      == printed("saved study revision 4\n")
+    expect run_on("save study", run_command("show study").stdout)
+      == printed("study is unchanged from revision 4\n")
   })
 }
 
 test "a diff names the new fields, and shows the holes that fitting changed" with scenarios {
   with_tool(() => {
-    expect save_study(study) == "saved study revision 1\n"
-    expect save_study(with_fit(with_shelves_at(study, "[450]"))) == "saved study revision 2\n"
+    expect run_on("save study", study).stdout == "saved study revision 1\n"
+    expect run_on("save study", with_fit(with_shelves_at(study, "[450]")))
+      == printed("saved study revision 2\n")
     expect run_command("diff study 1 2") == printed("""
       settings: fit false -> true
       cabinet wall: shelves_at [] -> [450.0]
@@ -936,8 +927,6 @@ test "a cabinet's thickness is saved, compared and shown as it was typed" with s
 }
 
 // The last release before a cabinet had its own thickness saved this job, and showed it so.
-const porch_journal = embed "samples/porch.job/"
-
 const porch_shown = """
   \{
     "settings": \{
@@ -976,10 +965,7 @@ const porch_shown = """
 test "an older release's job is unchanged until a cabinet gives a thickness, even the job's"
     with scenarios {
   with_tool(() => {
-    for (file, contents) in porch_journal {
-      scenarios.write_file("jobs/porch.job/{file}", contents)
-    }
-
+    install_sample("porch")
     expect run_command("show porch") == printed(porch_shown)
     expect run_on("save porch", porch_shown) == printed("porch is unchanged from revision 1\n")
 
