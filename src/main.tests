@@ -1,5 +1,6 @@
 // These tests run the real main on a simulated machine.
 import bytes
+import sim
 import tasks
 import geometry/job { Cabinet, Hinged, Job }
 import geometry/model { Sketch }
@@ -1083,26 +1084,69 @@ test "a full disk refuses a save, which uses no number" with scenarios {
 
 test "printing writes nothing, even for a revision that last-saved doesn't count" with scenarios {
   with_kitchen(() => {
-    scenarios.remove_file("jobs/kitchen.job/last-saved")
+    spoil("last-saved", :removed)
     before = journal_contents()
     expect run_command("print kitchen") == printed("JOB kitchen 1\n" + wall_patterns)
     expect journal_contents() == before
   })
 }
 
-type Damage = flipped_bit | cut_short
+// The log keeps its revisions in one of these, and the other is a spare.
+const log_files: List<Text> = ["revisions.0", "revisions.1"]
+
+// These say where the log ends, and which revision was the last to be reported.
+const notes: List<Text> = ["revisions.end", "last-saved"]
+
+const journal_files: List<Text> = log_files + notes
+
+fn journal_path(file: Str) -> Text { "jobs/kitchen.job/{file}" }
+
+fn journal_file(file: Str) -> List<u8> {
+  scenarios.read_file_bytes(journal_path(file)) else panic("the journal has no {file}")
+}
+
+fn journal_contents() -> List<List<u8>?> {
+  journal_files.map(file => scenarios.read_file_bytes(journal_path(file)))
+}
+
+// What can befall one of a journal's files. An offset that's past its end changes nothing.
+type Damage =
+  | spared
+  | removed
+  | cut(at: Size)
+  | zeroed(from: Size)
+  | flipped(at: Size)  // one bit of this byte
+  | replaced(contents: List<u8>)
+  | made_a_folder
+  | made_unreadable
+
+const spared_removed_or_emptied: List<Damage> = [:spared, :removed, :cut(0)]
+
+// The kitchen's journal has to have the file.
+fn spoil(file: Str, damage: Damage) {
+  path = journal_path(file)
+  var contents = journal_file(file)
+  match damage {
+    :spared => return
+    :removed => return scenarios.remove_file(path)
+    :cut(at) => contents.truncate(at)
+    :zeroed(from) => for at in from..contents.size { contents[at] = 0 }
+    :flipped(at) => if at < contents.size { contents[at] ^= 1 }
+    :replaced(other) => contents = copy other
+    :made_a_folder => {
+      scenarios.remove_file(path)
+      return scenarios.write_file("{path}/stray", contents)
+    }
+    :made_unreadable => return scenarios.main_host().edit_disk(disk => disk.denied.push(path))
+  }
+
+  scenarios.write_file(path, contents)
+}
 
 test "damage to the latest revision is reported, and its number isn't used again" with scenarios {
   with_kitchen(() => {
-    path = "jobs/kitchen.job/revisions.0"
-    var log = scenarios.read_file_bytes(path) else panic("the log was saved")
-    at = log.find_bytes("wall") else panic("the log names the cabinet")
-    match each(Damage.all) {
-      :flipped_bit => log[at] ^= 1
-      :cut_short => log.truncate(at)
-    }
-
-    scenarios.write_file(path, log)
+    at = journal_file("revisions.0").find_bytes("wall") else panic("the log names the cabinet")
+    spoil("revisions.0", each<Damage>(:flipped(at), :cut(at)))
     for command in ["print kitchen", "save kitchen deeper"] {
       outcome = run_command(command)
       expect outcome.exit_code == 3 and outcome.stdout == ""
@@ -1112,38 +1156,24 @@ test "damage to the latest revision is reported, and its number isn't used again
 
 test "a journal that has lost a file isn't taken for a job that was never saved" with scenarios {
   with_kitchen(() => {
-    scenarios.remove_file("jobs/kitchen.job/revisions.0")
+    spoil("revisions.0", :removed)
     expect run_command("print kitchen")
       == failed_with(3, "job kitchen: a file of its journal is missing")
     expect run_command("save kitchen deeper").exit_code == 3
   })
 }
 
-const journal_files: List<Text> = ["revisions.0", "revisions.1", "revisions.end"]
-
-type Fate = kept | removed | emptied
-
-fn journal_contents() -> List<List<u8>?> {
-  (journal_files + ["last-saved"]).map(file => scenarios.read_file_bytes("jobs/kitchen.job/{file}"))
-}
-
-// The revisions are in the log's first file. Its second is a spare, and the note says where it
-// ends.
 test "whichever files are lost or emptied, every command agrees, and no number is used twice"
     with scenarios {
-  (log, spare, note) = (each(Fate.all), each(Fate.all), each(Fate.all))
+  log = each(spared_removed_or_emptied)
+  spare = each(spared_removed_or_emptied)
+  note = each(spared_removed_or_emptied)
   with_kitchen(() => {
     _ = run_command("save kitchen deeper")
-    for at, fate in [log, spare, note] {
-      path = "jobs/kitchen.job/{journal_files[at]}"
-      match fate {
-        :kept => {}
-        :removed => scenarios.remove_file(path)
-        :emptied => scenarios.write_file(path, "")
-      }
-    }
-
-    if log is :kept and spare is not :removed {
+    spoil("revisions.0", log)
+    spoil("revisions.1", spare)
+    spoil("revisions.end", note)
+    if log is :spared and spare is not :removed {
       expect run_command("print kitchen 1") == printed("JOB kitchen 1\n" + wall_patterns)
       expect run_command("save kitchen wall") == printed("saved kitchen revision 3\n")
     } else {
@@ -1168,29 +1198,22 @@ fn expect_damaged() {
   expect journal_contents() == before
 }
 
-fn journal_file(name: Str) -> List<u8> {
-  scenarios.read_file_bytes("jobs/kitchen.job/{name}") else panic("the journal has no {name}")
-}
-
 test "a lost revision is noticed, though a power cut left the log's note out of date"
     with scenarios {
   with_kitchen(() => {
     first_note = journal_file("revisions.end")
     expect run_command("save kitchen deeper") == printed("saved kitchen revision 2\n")
-    scenarios.write_file("jobs/kitchen.job/revisions.end", first_note)
+    spoil("revisions.end", :replaced(first_note))
 
     // Each revision of the wall takes some 400 bytes.
-    scenarios.write_file("jobs/kitchen.job/revisions.0", journal_file("revisions.0")[..500])
+    spoil("revisions.0", :cut(500))
     expect_damaged()
   })
 }
 
 test "a log whose files are both cut to a few bytes isn't taken for a new job" with scenarios {
   with_kitchen(() => {
-    for file in journal_files[..2] {
-      scenarios.write_file("jobs/kitchen.job/{file}", journal_file(file)[..1])
-    }
-
+    for file in log_files { spoil(file, :cut(1)) }
     expect_damaged()
   })
 }
@@ -1199,22 +1222,13 @@ test "a log whose files are both cut to a few bytes isn't taken for a new job" w
 type Offset = Int where 0 <= it < 1000
 
 test "damage at any byte of the log is reported by every command, or else has lost nothing" (
-  damage: Damage,
   at: Offset,
 ) with scenarios {
   with_kitchen(() => {
     _ = run_command("save kitchen deeper")
     reads = ["print kitchen 1", "print kitchen 2", "history kitchen"]
     before = reads.map(command => run_command(command))
-
-    path = "jobs/kitchen.job/revisions.0"
-    var log = scenarios.read_file_bytes(path) else panic("the log was saved")
-    match damage {
-      :flipped_bit => log[at] ^= 1
-      :cut_short => log.truncate(at)
-    }
-
-    scenarios.write_file(path, log)
+    spoil("revisions.0", each<Damage>(:flipped(at), :cut(at)))
     if run_command("print kitchen").exit_code == 0 {
       expect reads.map(command => run_command(command)) == before
       expect run_command("save kitchen wall").stdout == "saved kitchen revision 3\n"
@@ -1224,21 +1238,18 @@ test "damage at any byte of the log is reported by every command, or else has lo
   })
 }
 
-type Mishap = spared | removed | cut(Offset) | flipped(Offset) | out_of_date
-
-// `earlier` is what the file held after the job's first save.
-fn suffer(file: Str, mishap: Mishap, earlier: [u8]) {
-  path: Text = "jobs/kitchen.job/{file}"
-  var contents = journal_file(file)
-  match mishap {
-    :spared => return
-    :removed => return scenarios.remove_file(path)
-    :cut(size) => contents.truncate(size)
-    :flipped(at) => if at < contents.size { contents[at] ^= 1 }
-    :out_of_date => contents = copy earlier
+// Saves revision 2. Then each of the log's three files is left alone, removed, cut or changed at
+// its offset, or put back as it was after revision 1. With `cut_at`, revisions.0 is first cut
+// there.
+fn save_and_spoil_log(offsets: [Offset; 3], cut_at: Offset? = none) {
+  files = log_files + ["revisions.end"]
+  earlier = files.map(file => journal_file(file))
+  expect run_command("save kitchen deeper") == printed("saved kitchen revision 2\n")
+  if cut_at is some(size) { spoil("revisions.0", :cut(size)) }
+  for index, at in offsets {
+    choices: List<Damage> = [:spared, :removed, :cut(at), :flipped(at), :replaced(earlier[index])]
+    spoil(files[index], sim.one_of(choices))
   }
-
-  scenarios.write_file(path, contents)
 }
 
 // After revisions 1 and 2 were saved, either they're both there or the journal is refused.
@@ -1251,12 +1262,10 @@ fn expect_no_silent_loss() {
 }
 
 test "whatever befalls the log's three files, a saved revision is there or its loss is reported" (
-  mishaps: [Mishap; 3],
+  offsets: [Offset; 3],
 ) with scenarios {
   with_kitchen(() => {
-    earlier = journal_files.map(file => journal_file(file))
-    expect run_command("save kitchen deeper") == printed("saved kitchen revision 2\n")
-    for at, file in journal_files { suffer(file, mishaps[at], earlier[at]) }
+    save_and_spoil_log(offsets)
     expect_no_silent_loss()
   })
 }
@@ -1267,7 +1276,7 @@ test "so it is when a save was interrupted and repeated, and then the power fail
     simulate(() => { _ = run_command("save kitchen deeper") })
     expect run_command("save kitchen deeper").stdout.ends_with(" revision 2\n")
     scenarios.power_loss()
-    for file in journal_files[..2] { suffer(file, :cut(500), []) }
+    for file in log_files { spoil(file, :cut(500)) }
     expect_no_silent_loss()
   })
 }
@@ -1278,19 +1287,19 @@ test "both refusals of a shortened journal give README.md's advice, and no other
   with_kitchen(() => {
     _ = run_command("save kitchen deeper")
     expect run_command("save kitchen wall") == printed("saved kitchen revision 3\n")
-    suffer("revisions.0", :cut(900), [])
+    spoil("revisions.0", :cut(900))
     expect run_command("history kitchen")
       == failed_with(3, "job kitchen: its journal has lost its end. {advice}")
     expect_damaged()
 
-    scenarios.remove_file("jobs/kitchen.job/revisions.end")
+    spoil("revisions.end", :removed)
     expect run_command("history kitchen") == failed_with(
       3,
       "job kitchen: revision 3 was saved, but its journal no longer has it. {advice}",
     )
     expect_damaged()
 
-    scenarios.remove_file("jobs/kitchen.job/last-saved")
+    spoil("last-saved", :removed)
     expect run_command("history kitchen").stdout.lines().size == 2
   })
 }
@@ -1298,14 +1307,14 @@ test "both refusals of a shortened journal give README.md's advice, and no other
 test "a shop with no backup can go on without the revisions that it has lost" with scenarios {
   with_kitchen(() => {
     _ = run_command("save kitchen deeper")
-    suffer("revisions.0", :cut(500), [])
-    scenarios.remove_file("jobs/kitchen.job/revisions.end")
+    spoil("revisions.0", :cut(500))
+    spoil("revisions.end", :removed)
     expect run_command("print kitchen") == failed_with(
       3,
       "job kitchen: revision 2 was saved, but its journal no longer has it. {advice}",
     )
 
-    scenarios.remove_file("jobs/kitchen.job/last-saved")
+    spoil("last-saved", :removed)
     expect run_command("print kitchen") == printed("JOB kitchen 1\n" + wall_patterns)
     expect run_command("save kitchen deeper").stdout == "saved kitchen revision 2\n"
   })
@@ -1314,7 +1323,7 @@ test "a shop with no backup can go on without the revisions that it has lost" wi
 // If the journal's refusal says to remove any files, removes just those, and goes on with the job.
 fn expect_advice_to_work() {
   (_, some(named)) = run_command("history kitchen").stderr.cut_text("remove") else return
-  for file in journal_files + ["last-saved"] {
+  for file in journal_files {
     path: Text = "jobs/kitchen.job/{file}"
     if named.contains(file) and scenarios.read_file_bytes(path) is not none {
       scenarios.remove_file(path)
@@ -1327,15 +1336,11 @@ fn expect_advice_to_work() {
 
 test "whatever befalls the log's three files, a shop that does as it's told can go on" (
   cut_at: Offset,
-  mishaps: [Mishap; 3],
+  offsets: [Offset; 3],
 ) with scenarios {
   with_kitchen(() => {
-    earlier = journal_files.map(file => journal_file(file))
-    expect run_command("save kitchen deeper") == printed("saved kitchen revision 2\n")
-
     // It's a shortened log that a shop can most often go on from.
-    suffer("revisions.0", :cut(cut_at), [])
-    for at, file in journal_files { suffer(file, mishaps[at], earlier[at]) }
+    save_and_spoil_log(offsets, cut_at)
     expect_advice_to_work()
   })
 }
@@ -1343,7 +1348,7 @@ test "whatever befalls the log's three files, a shop that does as it's told can 
 test "a damaged note of the last number is reported, and the next save replaces a lost one"
     with scenarios {
   with_kitchen(() => {
-    path = "jobs/kitchen.job/last-saved"
+    path = journal_path("last-saved")
     scenarios.write_file(path, each("", "x\n", "-1\n", "0\n", "2\n"))
     expect_damaged()
 
@@ -1356,7 +1361,7 @@ test "a damaged note of the last number is reported, and the next save replaces 
 
 test "a job of which only last-saved is left has lost its revisions" with scenarios {
   with_tool(() => {
-    scenarios.write_file("jobs/kitchen.job/last-saved", "2\n")
+    scenarios.write_file(journal_path("last-saved"), "2\n")
     expect run_command("print kitchen") == failed_with(
       3,
       "job kitchen: revision 2 was saved, but its journal no longer has it. {advice}",
@@ -1364,31 +1369,19 @@ test "a job of which only last-saved is left has lost its revisions" with scenar
   })
 }
 
-type Remains = whole | shortened | gone
-type Unreadable = folder | denied
-
 test "a note of the last number that can't be read is reported, whatever is left of the log"
     with scenarios {
   with_kitchen(() => {
     _ = run_command("save kitchen deeper")
-    path = "jobs/kitchen.job/last-saved"
 
     // Without revisions.end, the log takes each of these for sound.
-    scenarios.remove_file("jobs/kitchen.job/revisions.end")
-    match each(Remains.all) {
-      :whole => {}
-      :shortened => suffer("revisions.0", :cut(500), [])
-      :gone => for file in journal_files[..2] { suffer(file, :removed, []) }
-    }
+    spoil("revisions.end", :removed)
+    log = each<Damage>(:spared, :cut(500), :removed)
+    spoil("revisions.0", log)
+    if log is :removed { spoil("revisions.1", :removed) }
 
-    match each(Unreadable.all) {
-      :folder => {
-        scenarios.remove_file(path)
-        scenarios.write_file("{path}/stray", "2\n")
-      }
-      :denied => scenarios.main_host().edit_disk(disk => disk.denied.push(path))
-    }
-
+    spoil("last-saved", each<Damage>(:made_a_folder, :made_unreadable))
+    path = journal_path("last-saved")
     expect run_command("print kitchen").stderr.starts_with("boring: job kitchen: {path}: ")
     expect_damaged()
   })
@@ -1403,12 +1396,11 @@ test "a journal that has been through a crash still notices a lost file" with sc
 
     // The note isn't synced, so a power cut that came later could change it under the comparison.
     scenarios.power_loss()
-    for file in journal_files[..2] {
-      path = "jobs/kitchen.job/{file}"
-      contents = scenarios.read_file_bytes(path) else panic("the log was saved")
-      scenarios.remove_file(path)
+    for file in log_files {
+      contents = journal_file(file)
+      spoil(file, :removed)
       expect_damaged()
-      scenarios.write_file(path, contents)
+      scenarios.write_file(journal_path(file), contents)
     }
 
     expect run_command("save kitchen wall").stdout == "saved kitchen revision 3\n"
@@ -1458,11 +1450,7 @@ fn save_example(depth: Int) -> CommandResult {
 }
 
 fn remove_notes() {
-  for file in ["revisions.end", "last-saved"] { suffer(file, :removed, []) }
-}
-
-fn cut_log(file: Str, size: Size) {
-  scenarios.write_file("jobs/kitchen.job/{file}", journal_file(file).first_items(size))
+  for file in notes { spoil(file, :removed) }
 }
 
 test "a journal that loses its end for a second time still has the revisions that were spared"
@@ -1471,11 +1459,11 @@ test "a journal that loses its end for a second time still has the revisions tha
     for depth in 561..=564 { expect save_example(depth).exit_code == 0 }
     reads = ["print kitchen 1", "print kitchen 2", "show kitchen 2", "diff kitchen 1 2"]
     before = reads.map(command => run_command(command))
-    cut_log("revisions.0", 11_000)
+    spoil("revisions.0", :cut(11_000))
     remove_notes()
     expect save_example(564).stdout == "saved kitchen revision 4\n"
 
-    cut_log("revisions.1", 8000)
+    spoil("revisions.1", :cut(8000))
     expect run_command("history kitchen")
       == failed_with(3, "job kitchen: its journal has lost its end. {advice}")
     expect_damaged()
@@ -1506,7 +1494,7 @@ fn expect_revisions(rooms: [Int]) {
 
 // The log marks a file that it isn't using with a line of dashes.
 fn files_in_use() -> List<Text> {
-  journal_files[..2].filter(file => not journal_file(file).starts_with("\n-"))
+  log_files.filter(file => not journal_file(file).starts_with("\n-"))
 }
 
 // A revision is one line of the log.
@@ -1524,7 +1512,7 @@ fn go_on_after_loss(rooms: [Int], reported: Int) -> List<Int> {
   if refusal.exit_code == 3 or whole.size < reported {
     expect refusal.stderr.ends_with("{advice}\n")
     expect_damaged()
-    for file in ["revisions.end", "last-saved"] {
+    for file in notes {
       path = "jobs/kitchen.job/{file}"
       if scenarios.read_file_bytes(path) is not none { scenarios.remove_file(path) }
     }
@@ -1536,21 +1524,6 @@ fn go_on_after_loss(rooms: [Int], reported: Int) -> List<Int> {
 
 // A file has no revision in its first 64 bytes, and four rooms take less than 2,000.
 type Spared = Int where 64 <= it < 2000
-type Loss = cut(Spared) | zeroed(Spared)
-
-fn lose_end(file: Str, loss: Loss) {
-  var contents = journal_file(file)
-  size = contents.size
-  match loss {
-    :cut(spared) => contents.truncate(spared)
-    :zeroed(spared) => {
-      contents.truncate(spared)
-      contents.grow_to(size, 0)
-    }
-  }
-
-  scenarios.write_file("jobs/kitchen.job/{file}", contents)
-}
 
 fn save_on_full_disk(room: Int) {
   scenarios.write_file("job.json", room_job(room))
@@ -1559,12 +1532,12 @@ fn save_on_full_disk(room: Int) {
   scenarios.set_disk_fault(:ok)
 }
 
-type Trouble = untroubled | full_disk | lost_end(Loss)
+type Trouble = untroubled | full_disk | lost_end(Spared)
 type Troubles = List<Trouble> where it.size <= 4
 
 test "whatever a journal has been through, one that loses its end keeps each whole revision" (
   troubles: Troubles,
-  last_loss: Loss,
+  last_loss: Spared,
 ) with scenarios {
   set_time_limit(120s)
   with_tool(() => {
@@ -1574,8 +1547,8 @@ test "whatever a journal has been through, one that loses its end keeps each who
       match trouble {
         :untroubled => {}
         :full_disk => save_on_full_disk(index + 1)
-        :lost_end(loss) => {
-          lose_end(files_in_use()[0], loss)
+        :lost_end(at) => {
+          spoil(files_in_use()[0], sim.one_of<Damage>([:cut(at), :zeroed(at)]))
           rooms = go_on_after_loss(rooms, rooms.size)
         }
       }
@@ -1600,7 +1573,7 @@ test "and so does one whose save was interrupted at any step, and perhaps repeat
     if is_repeated { expect save_room(3).stdout.ends_with(" revision 3\n") }
     scenarios.power_loss()
 
-    lose_end(files_in_use().last() else panic("a file is in use"), :cut(600))
+    spoil(files_in_use().last() else panic("a file is in use"), :cut(600))
     left = go_on_after_loss([1, 2, 3], if is_repeated { 3 } else { 2 })
     expect save_room(4).stdout == "saved kitchen revision {left.size + 1}\n"
     expect_revisions(left + [4])
@@ -1616,8 +1589,8 @@ fn cut_copy(copies: Int) {
     expect save_room(room).exit_code == 0
   }
 
-  file = journal_files[copies % 2]
-  cut_log(file, journal_file(file).find_bytes("room-3") else panic("it was copied"))
+  file = log_files[copies % 2]
+  spoil(file, :cut(journal_file(file).find_bytes("room-3") else panic("it was copied")))
 }
 
 test "whatever fails, the save that mends a cut copy keeps the revisions that were spared"
@@ -1648,7 +1621,7 @@ test "it takes its turn with other commands" (other: Concurrent) with scenarios 
 test "a cut copy is refused until both notes are removed" with scenarios {
   with_tool(() => {
     cut_copy(1)
-    suffer(each("revisions.end", "last-saved"), :removed, [])
+    spoil(each(notes), :removed)
     expect run_command("history kitchen")
       == failed_with(3, "job kitchen: its journal has lost its end. {advice}")
     expect_damaged()
@@ -1659,7 +1632,7 @@ test "a copy that's damaged before its cut, or has lost its first line, is promi
     with scenarios {
   with_tool(() => {
     cut_copy(1)
-    suffer("revisions.1", each<Mishap>(:flipped(50), :flipped(200), :flipped(600), :cut(63)), [])
+    spoil("revisions.1", each<Damage>(:flipped(50), :flipped(200), :flipped(600), :cut(63)))
     if each(false, true) { remove_notes() }
     expect run_command("history kitchen") == failed_with(3, "job kitchen: the journal is damaged")
     expect_damaged()
@@ -1670,7 +1643,7 @@ test "a shop whose last-saved is damaged is told to remove it, and has every rev
     with scenarios {
   with_tool(() => {
     for room in 1..=3 { expect save_room(room).exit_code == 0 }
-    scenarios.write_file("jobs/kitchen.job/last-saved", each("", "garbled\n"))
+    scenarios.write_file(journal_path("last-saved"), each("", "garbled\n"))
     expect run_command("print kitchen") == failed_with(
       3,
       "job kitchen: its file last-saved is damaged, but its log has 3 revisions. "
@@ -1678,7 +1651,7 @@ test "a shop whose last-saved is damaged is told to remove it, and has every rev
     )
     expect_damaged()
 
-    suffer("last-saved", :removed, [])
+    spoil("last-saved", :removed)
     expect_revisions([1, 2, 3])
     expect save_room(4) == printed("saved kitchen revision 4\n")
   })
@@ -1687,7 +1660,7 @@ test "a shop whose last-saved is damaged is told to remove it, and has every rev
 test "one that has lost the log's unused file is told to make an empty one" with scenarios {
   with_tool(() => {
     for room in 1..=3 { expect save_room(room).exit_code == 0 }
-    suffer("revisions.1", :removed, [])
+    spoil("revisions.1", :removed)
     expect run_command("print kitchen") == failed_with(
       3,
       "job kitchen: a file of its journal is missing, but the other has every revision that was "
@@ -1695,7 +1668,7 @@ test "one that has lost the log's unused file is told to make an empty one" with
     )
     expect_damaged()
 
-    scenarios.write_file("jobs/kitchen.job/revisions.1", "")
+    scenarios.write_file(journal_path("revisions.1"), "")
     expect_revisions([1, 2, 3])
     expect save_room(4) == printed("saved kitchen revision 4\n")
   })
@@ -1704,7 +1677,6 @@ test "one that has lost the log's unused file is told to make an empty one" with
 type Garble = List<u8> where not it.any(byte => byte.is_digit())
 type Counted = Int where 1 <= it <= 4
 type LastSaved = counts(Counted) | garbled(Garble) | removed
-type LogFate = kept | cut(Spared) | removed
 
 // Does what the journal's refusal says, short of restoring a backup. Returns false if that's
 // nothing.
@@ -1713,7 +1685,7 @@ fn do_as_told() -> Bool {
   if refusal.exit_code != 3 { return false }
   expect_damaged()
   before = journal_contents()
-  for file in journal_files + ["last-saved"] {
+  for file in journal_files {
     path: Text = "jobs/kitchen.job/{file}"
     if refusal.stderr.contains("make an empty file named {file} ") {
       scenarios.write_file(path, "")
@@ -1728,9 +1700,7 @@ fn do_as_told() -> Bool {
 
 test "whatever befalls a journal's files, it gives the advice that keeps each whole revision" (
   is_copied: Bool,
-  log: LogFate,
-  spare: Fate,
-  note: Fate,
+  cut_at: Spared,
   last_saved: LastSaved,
 ) with scenarios {
   set_time_limit(120s)
@@ -1740,24 +1710,22 @@ test "whatever befalls a journal's files, it gives the advice that keeps each wh
     expect save_room(3).exit_code == 0
     (in_use, unused) = if is_copied { (1, 0) } else { (0, 1) }
 
-    if log is :cut(spared) { cut_log(journal_files[in_use], spared) }
+    log = sim.one_of<Damage>([:spared, :cut(cut_at), :removed])
+    spare = sim.one_of(spared_removed_or_emptied)
+    spoil(log_files[in_use], log)
     whole = [1, 2, 3].filter(room => log is not :removed and is_whole(room))
-    if log is :removed { suffer(journal_files[in_use], :removed, []) }
-    for (file, fate) in [(journal_files[unused], spare), (journal_files[2], note)] {
-      if fate is :removed { suffer(file, :removed, []) }
-      if fate is :emptied { cut_log(file, 0) }
-    }
-
+    spoil(log_files[unused], spare)
+    spoil("revisions.end", sim.one_of(spared_removed_or_emptied))
     match last_saved {
-      :counts(number) => scenarios.write_file("jobs/kitchen.job/last-saved", "{number}\n")
-      :garbled(contents) => scenarios.write_file("jobs/kitchen.job/last-saved", contents)
-      :removed => suffer("last-saved", :removed, [])
+      :counts(number) => scenarios.write_file(journal_path("last-saved"), "{number}\n")
+      :garbled(contents) => scenarios.write_file(journal_path("last-saved"), contents)
+      :removed => spoil("last-saved", :removed)
     }
 
     refusal = run_command("history kitchen").stderr
     has_all_counted = last_saved is :counts(number) and whole.size >= number
     expect refusal.contains("make an empty file") == (spare is :removed and has_all_counted)
-    if last_saved is :garbled(_) and log is :kept and spare is not :removed {
+    if last_saved is :garbled(_) and log is :spared and spare is not :removed {
       expect refusal.contains("remove last-saved")
     }
 
