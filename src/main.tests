@@ -1320,18 +1320,22 @@ test "a shop with no backup can go on without the revisions that it has lost" wi
   })
 }
 
-// If the journal's refusal says to remove any files, removes just those, and goes on with the job.
-fn expect_advice_to_work() {
-  (_, some(named)) = run_command("history kitchen").stderr.cut_text("remove") else return
-  for file in journal_files {
-    path: Text = "jobs/kitchen.job/{file}"
-    if named.contains(file) and scenarios.read_file_bytes(path) is not none {
-      scenarios.remove_file(path)
+// Does what the journal's refusal says, short of restoring a backup. Returns false if that's
+// nothing.
+fn follow_advice() -> Bool {
+  refusal = run_command("history kitchen")
+  if refusal.exit_code != 3 { return false }
+  expect_damaged()
+  before = journal_contents()
+  to_remove = refusal.stderr.cut_text("remove ").1 else ""
+  for index, file in journal_files {
+    if to_remove.contains(file) and before[index] is not none { spoil(file, :removed) }
+    if refusal.stderr.contains("make an empty file named {file} ") {
+      scenarios.write_file(journal_path(file), "")
     }
   }
 
-  expect run_command("save kitchen deeper").stdout.starts_with("saved kitchen revision ")
-  expect run_command("print kitchen").stdout.ends_with(run_command("preview deeper").stdout)
+  journal_contents() != before
 }
 
 test "whatever befalls the log's three files, a shop that does as it's told can go on" (
@@ -1341,7 +1345,10 @@ test "whatever befalls the log's three files, a shop that does as it's told can 
   with_kitchen(() => {
     // It's a shortened log that a shop can most often go on from.
     save_and_spoil_log(offsets, cut_at)
-    expect_advice_to_work()
+    if not run_command("history kitchen").stderr.contains("remove") { return }
+    expect follow_advice()
+    expect run_command("save kitchen deeper").stdout.starts_with("saved kitchen revision ")
+    expect run_command("print kitchen").stdout.ends_with(run_command("preview deeper").stdout)
   })
 }
 
@@ -1505,17 +1512,13 @@ fn is_whole(room: Int) -> Bool {
 }
 
 // The log had these rooms, of which the first `reported` were confirmed, until it lost its end.
-// Does as any refusal says, and returns the rooms that are left.
-fn go_on_after_loss(rooms: [Int], reported: Int) -> List<Int> {
+// Returns those that are whole, which have to be the job's revisions once any advice is followed.
+fn expect_whole_rooms_kept(rooms: [Int], reported: Int) -> List<Int> {
   whole = rooms.filter(room => is_whole(room))
   refusal = run_command("history kitchen")
   if refusal.exit_code == 3 or whole.size < reported {
     expect refusal.stderr.ends_with("{advice}\n")
-    expect_damaged()
-    for file in notes {
-      path = "jobs/kitchen.job/{file}"
-      if scenarios.read_file_bytes(path) is not none { scenarios.remove_file(path) }
-    }
+    expect follow_advice()
   }
 
   expect_revisions(whole)
@@ -1549,7 +1552,7 @@ test "whatever a journal has been through, one that loses its end keeps each who
         :full_disk => save_on_full_disk(index + 1)
         :lost_end(at) => {
           spoil(files_in_use()[0], sim.one_of<Damage>([:cut(at), :zeroed(at)]))
-          rooms = go_on_after_loss(rooms, rooms.size)
+          rooms = expect_whole_rooms_kept(rooms, rooms.size)
         }
       }
 
@@ -1574,7 +1577,7 @@ test "and so does one whose save was interrupted at any step, and perhaps repeat
     scenarios.power_loss()
 
     spoil(files_in_use().last() else panic("a file is in use"), :cut(600))
-    left = go_on_after_loss([1, 2, 3], if is_repeated { 3 } else { 2 })
+    left = expect_whole_rooms_kept([1, 2, 3], if is_repeated { 3 } else { 2 })
     expect save_room(4).stdout == "saved kitchen revision {left.size + 1}\n"
     expect_revisions(left + [4])
   })
@@ -1678,26 +1681,6 @@ type Garble = List<u8> where not it.any(byte => byte.is_digit())
 type Counted = Int where 1 <= it <= 4
 type LastSaved = counts(Counted) | garbled(Garble) | removed
 
-// Does what the journal's refusal says, short of restoring a backup. Returns false if that's
-// nothing.
-fn do_as_told() -> Bool {
-  refusal = run_command("history kitchen")
-  if refusal.exit_code != 3 { return false }
-  expect_damaged()
-  before = journal_contents()
-  for file in journal_files {
-    path: Text = "jobs/kitchen.job/{file}"
-    if refusal.stderr.contains("make an empty file named {file} ") {
-      scenarios.write_file(path, "")
-    }
-
-    is_named = refusal.stderr.cut_text("remove ").1 is some(named) and named.contains(file)
-    if is_named and scenarios.read_file_bytes(path) is not none { scenarios.remove_file(path) }
-  }
-
-  journal_contents() != before
-}
-
 test "whatever befalls a journal's files, it gives the advice that keeps each whole revision" (
   is_copied: Bool,
   cut_at: Spared,
@@ -1732,8 +1715,8 @@ test "whatever befalls a journal's files, it gives the advice that keeps each wh
     if refusal.contains("remove last-saved") { expect not whole.is_empty() }
 
     // A journal with two faults may take two steps.
-    if do_as_told() {
-      _ = do_as_told()
+    if follow_advice() {
+      _ = follow_advice()
       expect_revisions(whole)
       expect save_room(4).stdout == "saved kitchen revision {whole.size + 1}\n"
     }
