@@ -1,53 +1,24 @@
 // These tests run the real main on a simulated machine.
-import bytes
 import sim
-import tasks
 import geometry/job { Cabinet, Hinged, Job }
 import geometry/model { Sketch }
 import geometry/plan { unchecked }
-import server/wal
 import server/scenarios {
   CommandResult, check_all_or_nothing, check_concurrent, run_command, start_command,
 }
-
-const wall = """
-  \{"cabinets": \{"wall": \{
-    "height": 400, "depth": 300.5, "shelves": [\{"from": 180, "to": 230}], "overlay": 16, "hinges": 2
-  }}}
-  """
-
-const wall_patterns = """
-  PART wall left-side 400.0 300.5
-  HOLE pin 37.0 192.0 5.0 13.0
-  HOLE pin 37.0 224.0 5.0 13.0
-  HOLE pin 263.5 192.0 5.0 13.0
-  HOLE pin 263.5 224.0 5.0 13.0
-  HOLE plate 37.0 64.0 5.0 13.0
-  HOLE plate 37.0 96.0 5.0 13.0
-  HOLE plate 37.0 288.0 5.0 13.0
-  HOLE plate 37.0 320.0 5.0 13.0
-  END 8
-  PART wall right-side 400.0 300.5
-  HOLE pin 37.0 192.0 5.0 13.0
-  HOLE pin 37.0 224.0 5.0 13.0
-  HOLE pin 263.5 192.0 5.0 13.0
-  HOLE pin 263.5 224.0 5.0 13.0
-  END 4
-  PART wall left-door 396.0 -
-  HOLE cup 22.5 78.0 35.0 13.0
-  HOLE cup 22.5 302.0 35.0 13.0
-  END 2
-
-  """
-
-const collision = """
-  boring: cabinet wall is refused: the plate screw at x=37.0 y=288.0 on left-side is closer than 5.0 mm to the shelf-pin hole at x=37.0 y=288.0 on left-side
-  boring: cabinet wall is refused: the hinge cup at x=22.5 y=302.0 on left-door is closer than 5.0 mm to the shelf-pin hole at x=37.0 y=288.0 on left-side
-
-  """
+import ./end_to_end/helpers/jobs {
+  collision, fitted_job, wall, wall_patterns, with_fit, with_shelves_at,
+}
+import ./end_to_end/helpers/spoiling {
+  Damage, advice, append_revision, expect_damaged, follow_advice, journal_contents, journal_file,
+  journal_path, log_files, notes, remove_notes, spared_removed_or_emptied, spoil,
+}
+import ./end_to_end/helpers/rooms {
+  Spared, expect_revisions, files_in_use, is_whole, room_job, save_on_full_disk, save_room,
+}
 
 // Runs a test's commands on a machine that starts with these job files.
-fn with_tool(scene: fn()) {
+pub fn with_tool(scene: fn()) {
   colliding = wall.replace("230", "290")
   deeper = wall.replace("300.5", "350")
   files: List<(Str, [u8])> = [("wall", wall), ("deeper", deeper), ("colliding", colliding)]
@@ -55,7 +26,7 @@ fn with_tool(scene: fn()) {
 }
 
 // The same, after "wall" has been saved as revision 1 of the job "kitchen".
-fn with_kitchen(scene: fn()) {
+pub fn with_kitchen(scene: fn()) {
   with_tool(() => {
     expect run_command("save kitchen wall").stdout == "saved kitchen revision 1\n"
     scene()
@@ -63,15 +34,24 @@ fn with_kitchen(scene: fn()) {
 }
 
 // Runs a command on a job file that has this text.
-fn run_on(command: Str, source: Str) -> CommandResult {
+pub fn run_on(command: Str, source: Str) -> CommandResult {
   scenarios.write_file("job.json", source)
   run_command("{command} job.json")
 }
 
-fn printed(text: Str) -> CommandResult { CommandResult { stdout: text } }
+pub fn printed(text: Str) -> CommandResult { CommandResult { stdout: text } }
 
-fn failed_with(exit_code: Int, message: Str) -> CommandResult {
+pub fn failed_with(exit_code: Int, message: Str) -> CommandResult {
   CommandResult { exit_code, stderr: "boring: {message}\n" }
+}
+
+// Commands for a test to run at the same time as another.
+pub table Concurrent | arguments: Str {
+  save_deeper        | "save kitchen deeper"
+  save_wall          | "save kitchen wall"
+  start_pantry       | "save pantry wall"
+  print_kitchen      | "print kitchen"
+  print_pantry       | "print pantry"
 }
 
 test "preview prints each part's pattern" with scenarios {
@@ -266,15 +246,6 @@ test "a cup inset above 40 is refused, if the cabinet has a door and no other fa
 
         """)
   })
-}
-
-// Returns a job that has `fit`. Its cabinets are 320 deep, with an overlay of 16.
-fn fitted_job(cabinets: [(Str, Str)]) -> Text {
-  members = cabinets.map(((name, fields)) => {
-    `"` + name + `": {"depth": 320, "overlay": 16, ` + fields + "}"
-  })
-
-  with_fit(`{"cabinets": {` + members.join(", ") + "}}")
 }
 
 test "with fit, a range makes way for a hinge, on both sides" with scenarios {
@@ -773,14 +744,6 @@ const study_shown = """
 
   """
 
-fn with_shelves_at(source: Str, heights: Str) -> Text {
-  source.replace(`"shelves"`, `"shelves_at": ` + heights + `, "shelves"`)
-}
-
-fn with_fit(source: Str) -> Text {
-  source.replace(`"cabinets"`, `"settings": {"fit": true}, "cabinets"`)
-}
-
 test "an older release's job shows as it did, and is unchanged until a new field is"
     with scenarios {
   with_tool(() => {
@@ -1055,14 +1018,6 @@ test "a revision that has been printed outlasts a power cut, even if its save fa
   })
 }
 
-table Concurrent | arguments: Str {
-  save_deeper    | "save kitchen deeper"
-  save_wall      | "save kitchen wall"
-  start_pantry   | "save pantry wall"
-  print_kitchen  | "print kitchen"
-  print_pantry   | "print pantry"
-}
-
 test "two commands at once act as if one ran after the other" (
   first: Concurrent,
   second: Concurrent,
@@ -1089,58 +1044,6 @@ test "printing writes nothing, even for a revision that last-saved doesn't count
     expect run_command("print kitchen") == printed("JOB kitchen 1\n" + wall_patterns)
     expect journal_contents() == before
   })
-}
-
-// The log keeps its revisions in one of these, and the other is a spare.
-const log_files: List<Text> = ["revisions.0", "revisions.1"]
-
-// These say where the log ends, and which revision was the last to be reported.
-const notes: List<Text> = ["revisions.end", "last-saved"]
-
-const journal_files: List<Text> = log_files + notes
-
-fn journal_path(file: Str) -> Text { "jobs/kitchen.job/{file}" }
-
-fn journal_file(file: Str) -> List<u8> {
-  scenarios.read_file_bytes(journal_path(file)) else panic("the journal has no {file}")
-}
-
-fn journal_contents() -> List<List<u8>?> {
-  journal_files.map(file => scenarios.read_file_bytes(journal_path(file)))
-}
-
-// What can befall one of a journal's files. An offset that's past its end changes nothing.
-type Damage =
-  | spared
-  | removed
-  | cut(at: Size)
-  | zeroed(from: Size)
-  | flipped(at: Size)  // one bit of this byte
-  | replaced(contents: List<u8>)
-  | made_a_folder
-  | made_unreadable
-
-const spared_removed_or_emptied: List<Damage> = [:spared, :removed, :cut(0)]
-
-// The kitchen's journal has to have the file.
-fn spoil(file: Str, damage: Damage) {
-  path = journal_path(file)
-  var contents = journal_file(file)
-  match damage {
-    :spared => return
-    :removed => return scenarios.remove_file(path)
-    :cut(at) => contents.truncate(at)
-    :zeroed(from) => for at in from..contents.size { contents[at] = 0 }
-    :flipped(at) => if at < contents.size { contents[at] ^= 1 }
-    :replaced(other) => contents = copy other
-    :made_a_folder => {
-      scenarios.remove_file(path)
-      return scenarios.write_file("{path}/stray", contents)
-    }
-    :made_unreadable => return scenarios.main_host().edit_disk(disk => disk.denied.push(path))
-  }
-
-  scenarios.write_file(path, contents)
 }
 
 test "damage to the latest revision is reported, and its number isn't used again" with scenarios {
@@ -1180,22 +1083,6 @@ test "whichever files are lost or emptied, every command agrees, and no number i
       expect_damaged()
     }
   })
-}
-
-// Every command gives the same report, to which a save may add advice, and leaves the files as they
-// are.
-fn expect_damaged() {
-  before = journal_contents()
-  report = run_command("print kitchen")
-  expect report.exit_code == 3 and report.stdout == ""
-  for command in ["save kitchen wall", "show kitchen 1", "history kitchen", "diff kitchen 1 1"] {
-    outcome = run_command(command)
-    expect outcome.exit_code == 3 and outcome.stdout == ""
-    expect not outcome.stderr.contains("stet")  // A shop doesn't have the toolchain.
-    expect outcome.stderr.starts_with(report.stderr.trim_end())
-  }
-
-  expect journal_contents() == before
 }
 
 test "a lost revision is noticed, though a power cut left the log's note out of date"
@@ -1281,8 +1168,6 @@ test "so it is when a save was interrupted and repeated, and then the power fail
   })
 }
 
-const advice = "Restore the job's folder from a backup, or remove revisions.end and last-saved from jobs/kitchen.job and have the lost numbers used again"
-
 test "both refusals of a shortened journal give README.md's advice, and no other" with scenarios {
   with_kitchen(() => {
     _ = run_command("save kitchen deeper")
@@ -1318,24 +1203,6 @@ test "a shop with no backup can go on without the revisions that it has lost" wi
     expect run_command("print kitchen") == printed("JOB kitchen 1\n" + wall_patterns)
     expect run_command("save kitchen deeper").stdout == "saved kitchen revision 2\n"
   })
-}
-
-// Does what the journal's refusal says, short of restoring a backup. Returns false if that's
-// nothing.
-fn follow_advice() -> Bool {
-  refusal = run_command("history kitchen")
-  if refusal.exit_code != 3 { return false }
-  expect_damaged()
-  before = journal_contents()
-  to_remove = refusal.stderr.cut_text("remove ").1 else ""
-  for index, file in journal_files {
-    if to_remove.contains(file) and before[index] is not none { spoil(file, :removed) }
-    if refusal.stderr.contains("make an empty file named {file} ") {
-      scenarios.write_file(journal_path(file), "")
-    }
-  }
-
-  journal_contents() != before
 }
 
 test "whatever befalls the log's three files, a shop that does as it's told can go on" (
@@ -1429,14 +1296,6 @@ test "what a failed first save leaves behind is never taken for damage" with sce
   })
 }
 
-// Writes to the kitchen's log as a save would, but with no checks.
-fn append_revision(revision: Revision) {
-  scenarios.main_host().run_function(() => {
-    var log = wal.open_blocking("jobs/kitchen.job", "revisions", _ => true) catch e { panic("{e}") }
-    log.append(bytes.encode(revision)) catch e { panic("{e}") }
-  })
-}
-
 test "a log whose numbers repeat or skip is damaged, though each record is whole" with scenarios {
   with_kitchen(() => {
     stray = Revision {
@@ -1454,10 +1313,6 @@ const example_kitchen: [u8] = embed "../examples/kitchen.json"
 
 fn save_example(depth: Int) -> CommandResult {
   run_on("save kitchen", example_kitchen.utf8_lossy().replace("560", "{depth}"))
-}
-
-fn remove_notes() {
-  for file in notes { spoil(file, :removed) }
 }
 
 test "a journal that loses its end for a second time still has the revisions that were spared"
@@ -1484,33 +1339,6 @@ test "a journal that loses its end for a second time still has the revisions tha
   })
 }
 
-// Each room is a different job, and its name can be found in the log.
-fn room_job(room: Int) -> Text { wall.replace("wall", "room-{room}-wall") }
-
-fn save_room(room: Int) -> CommandResult { run_on("save kitchen", room_job(room)) }
-
-// The kitchen's revisions are these rooms, and it has no others.
-fn expect_revisions(rooms: [Int]) {
-  for index, room in rooms {
-    patterns = wall_patterns.replace("wall", "room-{room}-wall")
-    expect run_command("print kitchen {index + 1}").stdout == "JOB kitchen {index + 1}\n" + patterns
-  }
-
-  expect run_command("print kitchen {rooms.size + 1}").exit_code == 2
-}
-
-// The log marks a file that it isn't using with a line of dashes.
-fn files_in_use() -> List<Text> {
-  log_files.filter(file => not journal_file(file).starts_with("\n-"))
-}
-
-// A revision is one line of the log.
-fn is_whole(room: Int) -> Bool {
-  files_in_use().any(file => {
-    journal_file(file).cut_bytes("room-{room}-").1 is some(rest) and rest.has('\n')
-  })
-}
-
 // The log had these rooms, of which the first `reported` were confirmed, until it lost its end.
 // Returns those that are whole, which have to be the job's revisions once any advice is followed.
 fn expect_whole_rooms_kept(rooms: [Int], reported: Int) -> List<Int> {
@@ -1523,16 +1351,6 @@ fn expect_whole_rooms_kept(rooms: [Int], reported: Int) -> List<Int> {
 
   expect_revisions(whole)
   whole
-}
-
-// A file has no revision in its first 64 bytes, and four rooms take less than 2,000.
-type Spared = Int where 64 <= it < 2000
-
-fn save_on_full_disk(room: Int) {
-  scenarios.write_file("job.json", room_job(room))
-  scenarios.set_disk_fault(:full)
-  expect run_command("save kitchen job.json").exit_code == 3
-  scenarios.set_disk_fault(:ok)
 }
 
 type Trouble = untroubled | full_disk | lost_end(Spared)
