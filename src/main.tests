@@ -7,7 +7,7 @@ import server/scenarios {
   CommandResult, check_all_or_nothing, check_concurrent, run_command, start_command,
 }
 import ./end_to_end/helpers/jobs {
-  collision, fitted_job, wall, wall_patterns, with_fit, with_shelves_at,
+  base_job, collision, wall, wall_patterns, with_fit, with_shelves_at,
 }
 import ./end_to_end/helpers/spoiling {
   Damage, advice, append_revision, expect_damaged, follow_advice, journal_contents, journal_file,
@@ -45,6 +45,14 @@ pub fn failed_with(exit_code: Int, message: Str) -> CommandResult {
   CommandResult { exit_code, stderr: "boring: {message}\n" }
 }
 
+pub fn preview_base(settings: Str, cabinet: Str) -> CommandResult {
+  run_on("preview", base_job(settings, cabinet))
+}
+
+pub fn refused_for(reason: Str) -> CommandResult {
+  failed_with(1, "cabinet base is refused: {reason}")
+}
+
 // Commands for a test to run at the same time as another.
 pub table Concurrent | arguments: Str {
   save_deeper        | "save kitchen deeper"
@@ -52,412 +60,6 @@ pub table Concurrent | arguments: Str {
   start_pantry       | "save pantry wall"
   print_kitchen      | "print kitchen"
   print_pantry       | "print pantry"
-}
-
-test "preview prints each part's pattern" with scenarios {
-  with_tool(() => { expect run_command("preview wall") == printed(wall_patterns) })
-}
-
-// No setting has its default, or the value of another.
-const own_shop = """
-  \{"settings": \{"system_line": 9.5, "setback": 50, "clearance": 4, "thickness": 25,
-    "hole_depth": 15, "hinge_offset": 120, "cup_inset": 21.5, "plate_setback": 28},
-  "cabinets": \{"safe": \{"height": 600, "depth": 400, "overlay": 10, "hinges": 2, "hinged": "right",
-    "shelves": [\{"from": 320, "to": 340}, \{"from": 290, "to": 300}]}}}
-  """
-
-const own_shop_patterns = """
-  PART safe left-side 600.0 400.0
-  HOLE pin 50.0 297.5 5.0 15.0
-  HOLE pin 50.0 329.5 5.0 15.0
-  HOLE pin 350.0 297.5 5.0 15.0
-  HOLE pin 350.0 329.5 5.0 15.0
-  END 4
-  PART safe right-side 600.0 400.0
-  HOLE pin 50.0 297.5 5.0 15.0
-  HOLE pin 50.0 329.5 5.0 15.0
-  HOLE pin 350.0 297.5 5.0 15.0
-  HOLE pin 350.0 329.5 5.0 15.0
-  HOLE plate 28.0 105.5 5.0 15.0
-  HOLE plate 28.0 137.5 5.0 15.0
-  HOLE plate 28.0 457.5 5.0 15.0
-  HOLE plate 28.0 489.5 5.0 15.0
-  END 8
-  PART safe right-door 570.0 -
-  HOLE cup 21.5 106.5 35.0 15.0
-  HOLE cup 21.5 458.5 35.0 15.0
-  END 2
-
-  """
-
-test "a shop's own settings reach the machine, and are kept with the revision" with scenarios {
-  with_kitchen(() => {
-    scenarios.write_file("own", own_shop)
-    expect run_command("preview own") == printed(own_shop_patterns)
-    expect run_command("save kitchen own") == printed("saved kitchen revision 2\n")
-    expect run_command("print kitchen") == printed("JOB kitchen 2\n" + own_shop_patterns)
-
-    expect run_on("save kitchen", run_command("show kitchen").stdout)
-      == printed("kitchen is unchanged from revision 2\n")
-
-    // This moves no hole, but it's still a change.
-    scenarios.write_file("wider", own_shop.replace(`"clearance": 4`, `"clearance": 4.1`))
-    expect run_command("save kitchen wider") == printed("saved kitchen revision 3\n")
-  })
-}
-
-test "a refusal has a line for each cabinet that's at fault" with scenarios {
-  with_tool(() => {
-    cabinet = `{"height": 400, "depth": 300, "overlay": 16, "hinges": 2, "shelves": [{"from": 180, "to": 230}]}`
-    cabinets = [
-      `"a": ` + cabinet.replace("230", "400.1"),
-      `"b": ` + cabinet.replace("230", "190"),
-      `"sound": ` + cabinet,
-      `"c": ` + cabinet.replace("300", "79"),
-      `"d": ` + cabinet.replace(": 2,", ": 9,"),
-    ]
-    scenarios.write_file("faulty", `{"cabinets": {` + cabinets.join(", ") + "}}")
-    outcome = run_command("preview faulty")
-    expect outcome.exit_code == 1 and outcome.stdout == ""
-    expect outcome.stderr.lines() == [
-      "boring: cabinet a is refused: the shelf range 180.0 to 400.1 runs past the top",
-      "boring: cabinet b is refused: the shelf range 180.0 to 190.0 has no grid line",
-      "boring: cabinet c is refused: it's too shallow for a front and a back row of pins at this setback",
-      "boring: cabinet d is refused: it's too short for that many hinges at this hinge offset",
-    ]
-  })
-}
-
-// Returns a job of one cabinet, "base", whose depth is 560.
-fn base_job(settings: Str, cabinet: Str) -> Text {
-  `{"settings": {` + settings + `}, "cabinets": {"base": {"depth": 560, ` + cabinet + "}}}"
-}
-
-fn preview_base(settings: Str, cabinet: Str) -> CommandResult {
-  run_on("preview", base_job(settings, cabinet))
-}
-
-fn refused_for(reason: Str) -> CommandResult { failed_with(1, "cabinet base is refused: {reason}") }
-
-test "a hole under a panel is refused, and one that's just clear of it is printed" with scenarios {
-  with_tool(() => {
-    expect preview_base(
-      `"hinge_offset": 40`,
-      `"height": 720, "overlay": 16, "hinges": 2, "shelves": []`,
-    ) == refused_for("the plate screw at x=37.0 y=704.0 on left-side would run into the top panel")
-    expect preview_base(
-      `"system_line": 20.5`,
-      `"height": 720, "overlay": 16, "hinges": 0, "shelves": [{"from": 0, "to": 60}]`,
-    )
-      == refused_for(
-        "the shelf-pin hole at x=37.0 y=20.5 on left-side would run into the bottom panel"
-      )
-
-    shelves = `[{"from": 0, "to": 30}, {"from": 300, "to": 329.2}]`
-    just_clear = """
-      PART base left-side 329.2 560.0
-      HOLE pin 37.0 20.6 5.0 13.0
-      HOLE pin 37.0 308.6 5.0 13.0
-      HOLE pin 523.0 20.6 5.0 13.0
-      HOLE pin 523.0 308.6 5.0 13.0
-      END 4
-
-      """
-    expect preview_base(
-      `"system_line": 20.6`,
-      `"height": 329.2, "overlay": 160, "hinges": 0, "shelves": ` + shelves,
-    ) == printed(just_clear + just_clear.replace("left", "right"))
-  })
-}
-
-test "an overlay above the thickness is refused, unless a collision is named first" with scenarios {
-  with_tool(() => {
-    cabinet = `"height": 720, "overlay": 18, "hinges": 2, "shelves": []`
-    expect preview_base("", cabinet) == printed("""
-      PART base left-side 720.0 560.0
-      HOLE plate 37.0 64.0 5.0 13.0
-      HOLE plate 37.0 96.0 5.0 13.0
-      HOLE plate 37.0 608.0 5.0 13.0
-      HOLE plate 37.0 640.0 5.0 13.0
-      END 4
-      PART base right-side 720.0 560.0
-      END 0
-      PART base left-door 720.0 -
-      HOLE cup 22.5 80.0 35.0 13.0
-      HOLE cup 22.5 624.0 35.0 13.0
-      END 2
-
-      """)
-    expect preview_base("", cabinet.replace("18", "18.1"))
-      == refused_for("the overlay 18.1 is more than the thickness 18.0")
-
-    colliding =
-      preview_base("", cabinet.replace("18", "160").replace("[]", `[{"from": 630, "to": 720}]`))
-    expect colliding.exit_code == 1 and colliding.stdout == ""
-    expect colliding.stderr.lines() == [
-      "boring: cabinet base is refused: the plate screw at x=37.0 y=640.0 on left-side is closer than 5.0 mm to the shelf-pin hole at x=37.0 y=640.0 on left-side",
-      "boring: cabinet base is refused: the hinge cup at x=22.5 y=766.0 on left-door is closer than 5.0 mm to the shelf-pin hole at x=37.0 y=640.0 on left-side",
-    ]
-  })
-}
-
-test "a cup inset above 40 is refused, if the cabinet has a door and no other fault"
-    with scenarios {
-  with_tool(() => {
-    cabinet = `"height": 720, "shelves": [{"from": 320, "to": 330}], "overlay": 16, "hinges": 2`
-    expect preview_base(`"cup_inset": 225`, cabinet)
-      == refused_for("the cup inset 225.0 is more than 40.0")
-    expect preview_base(`"cup_inset": 40.1`, cabinet)
-      == refused_for("the cup inset 40.1 is more than 40.0")
-    expect run_on("save kitchen", base_job(`"cup_inset": 40.1`, cabinet))
-      == refused_for("the cup inset 40.1 is more than 40.0")
-    expect preview_base(`"cup_inset": 225`, cabinet.replace("16", "19"))
-      == refused_for("the overlay 19.0 is more than the thickness 18.0")
-
-    expect preview_base(`"cup_inset": 40`, cabinet) == printed("""
-      PART base left-side 720.0 560.0
-      HOLE pin 37.0 320.0 5.0 13.0
-      HOLE pin 523.0 320.0 5.0 13.0
-      HOLE plate 37.0 64.0 5.0 13.0
-      HOLE plate 37.0 96.0 5.0 13.0
-      HOLE plate 37.0 608.0 5.0 13.0
-      HOLE plate 37.0 640.0 5.0 13.0
-      END 6
-      PART base right-side 720.0 560.0
-      HOLE pin 37.0 320.0 5.0 13.0
-      HOLE pin 523.0 320.0 5.0 13.0
-      END 2
-      PART base left-door 716.0 -
-      HOLE cup 40.0 78.0 35.0 13.0
-      HOLE cup 40.0 622.0 35.0 13.0
-      END 2
-
-      """)
-    expect preview_base(`"cup_inset": 225`, cabinet.replace(`"hinges": 2`, `"hinges": 0`))
-      == printed("""
-        PART base left-side 720.0 560.0
-        HOLE pin 37.0 320.0 5.0 13.0
-        HOLE pin 523.0 320.0 5.0 13.0
-        END 2
-        PART base right-side 720.0 560.0
-        HOLE pin 37.0 320.0 5.0 13.0
-        HOLE pin 523.0 320.0 5.0 13.0
-        END 2
-
-        """)
-  })
-}
-
-test "with fit, a range makes way for a hinge, on both sides" with scenarios {
-  with_tool(() => {
-    cabinet = `"height": 900, "hinges": 3, "shelves": [{"from": 400, "to": 530}]`
-    expect run_on("preview", fitted_job([("wall", cabinet)])) == printed("""
-      PART wall left-side 900.0 320.0
-      HOLE pin 37.0 416.0 5.0 13.0
-      HOLE pin 37.0 512.0 5.0 13.0
-      HOLE pin 283.0 416.0 5.0 13.0
-      HOLE pin 283.0 512.0 5.0 13.0
-      HOLE plate 37.0 64.0 5.0 13.0
-      HOLE plate 37.0 96.0 5.0 13.0
-      HOLE plate 37.0 448.0 5.0 13.0
-      HOLE plate 37.0 480.0 5.0 13.0
-      HOLE plate 37.0 800.0 5.0 13.0
-      HOLE plate 37.0 832.0 5.0 13.0
-      END 10
-      PART wall right-side 900.0 320.0
-      HOLE pin 37.0 416.0 5.0 13.0
-      HOLE pin 37.0 512.0 5.0 13.0
-      HOLE pin 283.0 416.0 5.0 13.0
-      HOLE pin 283.0 512.0 5.0 13.0
-      END 4
-      PART wall left-door 896.0 -
-      HOLE cup 22.5 78.0 35.0 13.0
-      HOLE cup 22.5 462.0 35.0 13.0
-      HOLE cup 22.5 814.0 35.0 13.0
-      END 3
-
-      """)
-  })
-}
-
-test "what can't be fitted is refused" with scenarios {
-  with_tool(() => {
-    command = each("preview", "explain")
-    low_shelf =
-      `"height": 720, "hinges": 2, "shelves": [{"from": 0, "to": 720}], "shelves_at": [100]`
-    outcome = run_on(command, fitted_job([("base", low_shelf)]))
-    expect outcome.exit_code == 1 and outcome.stdout == ""
-    expect outcome.stderr.lines() == [
-      "boring: cabinet base is refused: the plate screw at x=37.0 y=96.0 on left-side is closer than 5.0 mm to the shelf-pin hole at x=37.0 y=96.0 on left-side",
-      "boring: cabinet base is refused: the hinge cup at x=22.5 y=78.0 on left-door is closer than 5.0 mm to the shelf-pin hole at x=37.0 y=96.0 on left-side",
-    ]
-
-    shelves = `[{"from": 150, "to": 300}, {"from": 440, "to": 490}]`
-    emptied = fitted_job([("wall", `"height": 900, "hinges": 3, "shelves": ` + shelves)])
-    expect run_on(command, emptied)
-      == failed_with(1, "cabinet wall is refused: the shelf range 440.0 to 490.0 has no level left")
-  })
-}
-
-test "explain tells each cabinet's shelves, hinges and lost levels" with scenarios {
-  with_tool(() => {
-    cabinets: List<(Str, Str)> = [
-      (
-        "wall",
-        `"height": 900, "hinges": 3, "shelves": [{"from": 0, "to": 900}], "shelves_at": [450]`,
-      ),
-      (
-        "plain",
-        `"height": 720, "hinges": 2, "shelves": [{"from": 150, "to": 570}], "shelves_at": [320]`,
-      ),
-      ("tie", `"height": 900, "hinges": 3, "shelves": [], "shelves_at": [480, 464]`),
-      (
-        "pantry",
-        `"height": 2100, "hinges": 4, "hinged": "both", `
-          + `"shelves": [{"from": 600, "to": 800}, {"from": 700, "to": 1400}], `
-          + `"shelves_at": [672, 704, 736, 768, 1376, 1344, 1312]`,
-      ),
-    ]
-    expect run_on("explain", fitted_job(cabinets)) == printed("""
-      wall: shelf 450.0 is bored at 448.0
-      wall: hinge 2 moved from 464.0 to 496.0
-      wall: left out 0.0, 64.0, 96.0, 480.0, 512.0, 800.0, 832.0, 896.0
-      tie: shelf 464.0 is bored at 448.0
-      tie: hinge 2 moved from 464.0 to 400.0
-      pantry: hinge 2 moved from 720.0 to 624.0
-      pantry: hinge 3 moved from 1360.0 to 1424.0
-      pantry: left out 608.0, 640.0
-
-      """)
-  })
-}
-
-test "without fit, explain tells only of shelves, as typed, and it saves nothing" with scenarios {
-  with_kitchen(() => {
-    before = journal_contents()
-    expect run_command("explain wall") == printed("")
-    scenarios.write_file("asked", with_shelves_at(wall, "[230, 192, 150.5, 230]"))
-    expect run_command("explain asked") == printed("""
-      wall: shelf 230.0 is bored at 224.0
-      wall: shelf 150.5 is bored at 160.0
-      wall: shelf 230.0 is bored at 224.0
-
-      """)
-    expect journal_contents() == before
-  })
-}
-
-test "explain fails just as preview does" with scenarios {
-  with_tool(() => {
-    scenarios.write_file("typo", with_shelves_at(wall, "[200.25]"))
-    file = each("colliding", "absent", "typo")
-    expect run_command("explain {file}") == run_command("preview {file}")
-    expect run_command("explain {file}").exit_code != 0
-  })
-}
-
-const mixed_boards = """
-  \{"cabinets": \{
-    "larder": \{"height": 720, "depth": 560, "shelves": [\{"from": 320, "to": 320}], "overlay": 22,
-      "hinges": 2, "thickness": 25},
-    "base": \{"height": 720, "depth": 560, "shelves": [], "overlay": 16, "hinges": 2},
-    "wall": \{"height": 720, "depth": 320, "shelves": [], "overlay": 15, "hinges": 2,
-      "hinged": "right", "thickness": 16}
-  }}
-  """
-
-test "each cabinet's doors are cut for its own thickness, or else the job's" with scenarios {
-  with_tool(() => {
-    expect run_on("preview", mixed_boards) == printed("""
-      PART larder left-side 720.0 560.0
-      HOLE pin 37.0 320.0 5.0 13.0
-      HOLE pin 523.0 320.0 5.0 13.0
-      HOLE plate 37.0 64.0 5.0 13.0
-      HOLE plate 37.0 96.0 5.0 13.0
-      HOLE plate 37.0 608.0 5.0 13.0
-      HOLE plate 37.0 640.0 5.0 13.0
-      END 6
-      PART larder right-side 720.0 560.0
-      HOLE pin 37.0 320.0 5.0 13.0
-      HOLE pin 523.0 320.0 5.0 13.0
-      END 2
-      PART larder left-door 714.0 -
-      HOLE cup 22.5 77.0 35.0 13.0
-      HOLE cup 22.5 621.0 35.0 13.0
-      END 2
-      PART base left-side 720.0 560.0
-      HOLE plate 37.0 64.0 5.0 13.0
-      HOLE plate 37.0 96.0 5.0 13.0
-      HOLE plate 37.0 608.0 5.0 13.0
-      HOLE plate 37.0 640.0 5.0 13.0
-      END 4
-      PART base right-side 720.0 560.0
-      END 0
-      PART base left-door 716.0 -
-      HOLE cup 22.5 78.0 35.0 13.0
-      HOLE cup 22.5 622.0 35.0 13.0
-      END 2
-      PART wall left-side 720.0 320.0
-      END 0
-      PART wall right-side 720.0 320.0
-      HOLE plate 37.0 64.0 5.0 13.0
-      HOLE plate 37.0 96.0 5.0 13.0
-      HOLE plate 37.0 608.0 5.0 13.0
-      HOLE plate 37.0 640.0 5.0 13.0
-      END 4
-      PART wall right-door 718.0 -
-      HOLE cup 22.5 79.0 35.0 13.0
-      HOLE cup 22.5 623.0 35.0 13.0
-      END 2
-
-      """)
-  })
-}
-
-test "a cabinet is refused by its own thickness" with scenarios {
-  with_tool(() => {
-    expect run_on("preview", mixed_boards.replace(`"overlay": 15`, `"overlay": 17`))
-      == failed_with(1, "cabinet wall is refused: the overlay 17.0 is more than the thickness 16.0")
-
-    open = `"height": 720, "shelves": [{"from": 30, "to": 70}], "overlay": 0, "hinges": 0`
-    expect preview_base("", open + `, "thickness": 29.5`) == refused_for(
-      "the shelf-pin hole at x=37.0 y=32.0 on left-side would run into the bottom panel"
-    )
-  })
-}
-
-test "a board that would be bored through is neither printed, explained nor saved" with scenarios {
-  with_kitchen(() => {
-    before = journal_contents()
-    thin = wall.replace(`"overlay": 16`, `"overlay": 10, "thickness": 12`)
-    expect run_on(each("preview", "explain", "save kitchen"), thin) == failed_with(
-      1,
-      "cabinet wall is refused: the shelf-pin hole at x=37.0 y=192.0 on left-side is 13.0 deep, "
-        + "and would go through the thickness 12.0",
-    )
-    expect journal_contents() == before
-  })
-}
-
-test "explain lists the levels that each cabinet's own panels are in the way of" with scenarios {
-  with_tool(() => {
-    open = `"height": 724, "hinges": 0, "shelves": [{"from": 0, "to": 724}]`
-    heavy = open + `, "thickness": 29.5`
-    light = open + `, "thickness": 16`
-    expect run_on("explain", fitted_job([("heavy", heavy), ("plain", open), ("light", light)]))
-      == printed("""
-        heavy: left out 0.0, 32.0, 704.0
-        plain: left out 0.0, 704.0
-        light: left out 0.0
-
-        """)
-  })
-}
-
-test "a refused job prints no pattern" with scenarios {
-  with_tool(() => {
-    expect run_command("preview colliding") == CommandResult { exit_code: 1, stderr: collision }
-  })
 }
 
 test "a job file that can't be read is reported" with scenarios {
@@ -795,98 +397,6 @@ test "a diff names the new fields, and shows the holes that fitting changed" wit
 
       """)
     expect run_command("show study 1") == printed(study_shown)
-  })
-}
-
-// A job of three cabinets, of which the first two take the fields that are given.
-fn boards(larder: Str, base: Str) -> Text {
-  common = `{"height": 720, "shelves": [{"from": 320, "to": 352}], "hinges": 2, `
-  cabinets = [
-    `"larder": ` + common + `"depth": 560, ` + larder + "}",
-    `"base": ` + common + `"depth": 560, ` + base + "}",
-    `"wall": ` + common + `"depth": 320, "overlay": 16}`,
-  ]
-  `{"cabinets": {` + cabinets.join(", ") + "}}"
-}
-
-const boards_shown = """
-  \{
-    "settings": \{
-      "system_line": 32.0,
-      "setback": 37.0,
-      "clearance": 5.0,
-      "thickness": 18.0,
-      "hole_depth": 13.0,
-      "hinge_offset": 80.0,
-      "cup_inset": 22.5,
-      "plate_setback": 37.0
-    },
-    "cabinets": \{
-      "larder": \{
-        "height": 720.0,
-        "depth": 560.0,
-        "shelves": [
-          \{
-            "from": 320.0,
-            "to": 352.0
-          }
-        ],
-        "overlay": 15.0,
-        "hinges": 2,
-        "hinged": "left",
-        "thickness": 25.0
-      },
-      "base": \{
-        "height": 720.0,
-        "depth": 560.0,
-        "shelves": [
-          \{
-            "from": 320.0,
-            "to": 352.0
-          }
-        ],
-        "overlay": 16.0,
-        "hinges": 2,
-        "hinged": "left"
-      },
-      "wall": \{
-        "height": 720.0,
-        "depth": 320.0,
-        "shelves": [
-          \{
-            "from": 320.0,
-            "to": 352.0
-          }
-        ],
-        "overlay": 16.0,
-        "hinges": 2,
-        "hinged": "left"
-      }
-    }
-  }
-
-  """
-
-test "a cabinet's thickness is saved, compared and shown as it was typed" with scenarios {
-  with_tool(() => {
-    first = boards(`"overlay": 16`, `"overlay": 16, "thickness": 18`)
-    second = boards(`"overlay": 15, "thickness": 25`, `"overlay": 16`)
-    expect run_on("save kitchen", first).stdout == "saved kitchen revision 1\n"
-    expect run_on("save kitchen", second) == printed("saved kitchen revision 2\n")
-    expect run_command("diff kitchen 1 2") == printed("""
-      cabinet larder: overlay 16.0 -> 15.0
-      cabinet larder: thickness unset -> 25.0
-      - PART larder left-door 716.0 -
-      + PART larder left-door 700.0 -
-      - HOLE cup 22.5 78.0 35.0 13.0
-      - HOLE cup 22.5 622.0 35.0 13.0
-      + HOLE cup 22.5 70.0 35.0 13.0
-      + HOLE cup 22.5 614.0 35.0 13.0
-      cabinet base: thickness 18.0 -> unset
-
-      """)
-    expect run_command("show kitchen") == printed(boards_shown)
-    expect run_on("save kitchen", boards_shown) == printed("kitchen is unchanged from revision 2\n")
   })
 }
 

@@ -52,3 +52,8 @@ pub fn fitted_job(cabinets: [(Str, Str)]) -> Text {
 
   with_fit(`{"cabinets": {` + members.join(", ") + "}}")
 }
+
+// Returns a job of one cabinet, "base", whose depth is 560.
+pub fn base_job(settings: Str, cabinet: Str) -> Text {
+  `{"settings": {` + settings + `}, "cabinets": {"base": {"depth": 560, ` + cabinet + "}}}"
+}
