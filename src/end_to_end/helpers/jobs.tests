@@ -36,6 +36,43 @@ pub const collision = """
 
   """
 
+pub const study = """
+  \{"cabinets": \{"wall": \{
+    "height": 900, "depth": 320, "overlay": 16, "hinges": 3, "shelves": [\{"from": 500, "to": 550}]
+  }}}
+  """
+
+pub const study_shown = """
+  \{
+    "settings": \{
+      "system_line": 32.0,
+      "setback": 37.0,
+      "clearance": 5.0,
+      "thickness": 18.0,
+      "hole_depth": 13.0,
+      "hinge_offset": 80.0,
+      "cup_inset": 22.5,
+      "plate_setback": 37.0
+    },
+    "cabinets": \{
+      "wall": \{
+        "height": 900.0,
+        "depth": 320.0,
+        "shelves": [
+          \{
+            "from": 500.0,
+            "to": 550.0
+          }
+        ],
+        "overlay": 16.0,
+        "hinges": 3,
+        "hinged": "left"
+      }
+    }
+  }
+
+  """
+
 pub fn with_shelves_at(source: Str, heights: Str) -> Text {
   source.replace(`"shelves"`, `"shelves_at": ` + heights + `, "shelves"`)
 }
