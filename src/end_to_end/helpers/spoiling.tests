@@ -1,8 +1,10 @@
 // Looks at, spoils and mends the journal of the job "kitchen".
 import bytes
+import sim
 import server/scenarios { run_command }
 import server/wal
 import storage/history { Revision }
+import ../../main { printed }
 
 // The log keeps its revisions in one of these, and the other is a spare.
 pub const log_files: List<Text> = ["revisions.0", "revisions.1"]
@@ -54,6 +56,23 @@ pub fn spoil(file: Str, damage: Damage) {
   }
 
   scenarios.write_file(path, contents)
+}
+
+// Two revisions of the wall take less than this.
+pub type Offset = Int where 0 <= it < 1000
+
+// Saves revision 2. Then each of the log's three files is left alone, removed, cut or changed at
+// its offset, or put back as it was after revision 1. With `cut_at`, revisions.0 is first cut
+// there.
+pub fn save_and_spoil_log(offsets: [Offset; 3], cut_at: Offset? = none) {
+  files = log_files + ["revisions.end"]
+  earlier = files.map(file => journal_file(file))
+  expect run_command("save kitchen deeper") == printed("saved kitchen revision 2\n")
+  if cut_at is some(size) { spoil("revisions.0", :cut(size)) }
+  for index, at in offsets {
+    choices: List<Damage> = [:spared, :removed, :cut(at), :flipped(at), :replaced(earlier[index])]
+    spoil(files[index], sim.one_of(choices))
+  }
 }
 
 pub fn remove_notes() {
