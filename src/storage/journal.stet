@@ -9,13 +9,9 @@ import geometry/job { Name }
 import geometry/plan { Plan }
 import server/wal
 import ./history { History, Number, Revision }
-import ./remains
-
-const log_name = "revisions"
-
-// This file has the latest number that a save reported. The log can't always tell that it has lost
-// its end, since that's also what a crash during a save leaves.
-const last_saved_name = "last-saved"
+import ./job_folder { LogFile, end_name, file_size, has_file, last_saved_name, log_name }
+import ./last_saved
+import ./remains { Remains }
 
 const lost_end = "its journal has lost its end"
 
@@ -35,7 +31,7 @@ fn Saved.number(self) -> Number {
 // What's whole in a log that was cut within its copy, which remains.stet describes.
 data Rescue {
   records: List<List<u8>>,
-  source: Int,  // 0 or 1, for the file that has them
+  source: LogFile,  // the file that has them
 }
 
 // With a rescue, the log can't be opened until it has been rebuilt.
@@ -51,8 +47,8 @@ pub fn save(data: Path, name: Name, plan: Plan) -> Saved fails JournalError {
 
   // A number is noted before it's reported, but never ahead of the log, or a crash would look like
   // damage.
-  claim if succeeds { write_last_saved(number: result.number()) returned _ }
-  claim before write_last_saved(_, _) { confirm returned _ }
+  claim if succeeds { last_saved.write(number: result.number()) returned _ }
+  claim before last_saved.write(_, _) { confirm returned _ }
 
   // Opening a log repairs it, which would hide the damage and reuse numbers.
   claim before wal.open_existing(_, _, _) { replay_checked returned _ }
@@ -65,7 +61,7 @@ pub fn save(data: Path, name: Name, plan: Plan) -> Saved fails JournalError {
 
   // The log's own lock refuses a second run, where this one makes it wait.
   _lock = io.lock("{folder}/") catch e { fail JournalError.unavailable(e.unquoted()) }
-  if replay_checked(folder, _ => {}).rescue is some(rescue) { rebuild(folder, rescue) }
+  if replay_sound(folder, _ => {}).rescue is some(rescue) { rebuild(folder, rescue) }
   var history = History.new()
   var log = wal.open_existing(folder, log_name, record => history.replay(record)) catch e {
     fail log_failure(folder, e)
@@ -78,7 +74,7 @@ pub fn save(data: Path, name: Name, plan: Plan) -> Saved fails JournalError {
   with wal.Wal = edit log {
     saved =
       tasks.cancel_when(() => append(history, plan), () => wal.run_writer(_ => false, _ => true))
-    write_last_saved(folder, saved.number())
+    last_saved.write(folder, saved.number()) catch e { fail JournalError.unconfirmed(e.unquoted()) }
     saved
   }
 }
@@ -96,19 +92,24 @@ pub fn read(data: Path, name: Name, visit: fn(Revision)) fails JournalError {
   }
 
   // A job's first save may have failed after it made the folder.
-  if replay_checked(folder, visit).count == 0 { fail JournalError.no_such_job }
+  if replay_sound(folder, visit).count == 0 { fail JournalError.no_such_job }
 
   // A save that was killed may have left its revision unsynced. Once that has been printed, a
   // power cut mustn't free its number for another.
   io.sync_tree(folder) catch e { fail JournalError.unavailable(e.unquoted()) }
 }
 
+fn replay_sound(folder: Path, visit: fn(Revision)) -> Replayed fails JournalError {
+  replay_checked(folder, visit) catch io.Error(e) { fail JournalError.unavailable(e.unquoted()) }
+}
+
 // Passes each revision to `visit`, and says how many there are. It changes nothing, and fails if
 // the journal is damaged.
-fn replay_checked(folder: Path, visit: fn(Revision)) -> Replayed fails JournalError {
+fn replay_checked(folder: Path, visit: fn(Revision)) -> Replayed {
   claim if succeeds { is_started returned _ }
   claim if succeeds {
-    last read_last_saved returned some(number) and result.count >= number
+    last last_saved.read returned noted
+      and (noted is :missing or (noted is :counts(number) and result.count >= number))
   }
 
   var history = History.new(), rescue: Rescue? = none
@@ -121,8 +122,7 @@ fn replay_checked(folder: Path, visit: fn(Revision)) -> Replayed fails JournalEr
       }
 
       // Removing both notes is how a shop accepts the loss.
-      if file_size(folder, "{log_name}.end") is not none
-          or file_size(folder, last_saved_name) is not none {
+      if has_file(folder, end_name) or has_file(folder, last_saved_name) {
         fail shortened(folder, lost_end)
       }
 
@@ -130,9 +130,12 @@ fn replay_checked(folder: Path, visit: fn(Revision)) -> Replayed fails JournalEr
     }
   }
 
-  saved = read_last_saved(folder) else fail garbled(folder, history.count())
-  if history.count() < saved {
-    fail shortened(folder, "revision {saved} was saved, but its journal no longer has it")
+  match last_saved.read(folder) {
+    :missing => {}
+    :damaged => fail garbled(folder, history.count())
+    :counts(saved) => if history.count() < saved {
+      fail shortened(folder, "revision {saved} was saved, but its journal no longer has it")
+    }
   }
 
   Replayed { count: history.count(), rescue }
@@ -145,21 +148,24 @@ fn replay(edit history: History, record: [u8], visit: fn(Revision)) -> Bool {
 }
 
 // Returns none unless the log's newer file was cut within its copy.
-fn find_rescue(folder: Path) -> Rescue? fails JournalError {
-  files = [read_remains(folder, 0), read_remains(folder, 1)]
-  newer = if files[1].generation > files[0].generation { 1 } else { 0 }
-  if not files[newer].is_cut_in_copy { return none }
-
-  // If the save that made the copy was stopped just then, the older file still has the originals.
-  older = 1 - newer
-  source = if files[older].records.size > files[newer].records.size { older } else { newer }
-  Rescue { records: files[source].records, source }
+fn find_rescue(folder: Path) -> Rescue? fails io.Error {
+  (first, second) = (LogFile.first.read(folder), LogFile.second.read(folder))
+  if second.generation > first.generation {
+    rescue_from(:second, newer: second, older: first)
+  } else {
+    rescue_from(:first, newer: first, older: second)
+  }
 }
 
-fn read_remains(folder: Path, ending: Int) -> remains.Remains fails JournalError {
-  remains.of(io.read("{folder}/{log_name}.{ending}") catch e {
-    fail JournalError.unavailable(e.unquoted())
-  })
+fn rescue_from(newer_file: LogFile, take newer: Remains, take older: Remains) -> Rescue? {
+  if not newer.is_cut_in_copy { return none }
+
+  // If the save that made the copy was stopped just then, the older file still has the originals.
+  if older.records.size > newer.records.size {
+    return Rescue { records: older.records, source: newer_file.other() }
+  }
+
+  Rescue { records: newer.records, source: newer_file }
 }
 
 // Writes the rescued records to a new log, and puts its files in place of the old one's.
@@ -173,8 +179,8 @@ fn rebuild(folder: Path, rescue: Rescue) fails JournalError {
     }
 
     // Their source goes last, so one file or the other has them all if this is stopped.
-    for ending in [1 - rescue.source, rescue.source] {
-      io.copy_file("{scratch}/{log_name}.{ending}", "{folder}/{log_name}.{ending}")
+    for file in [rescue.source.other(), rescue.source] {
+      io.copy_file(file.path(scratch), file.path(folder))
     }
 
     io.remove_tree(scratch)
@@ -209,7 +215,7 @@ fn log_failure(folder: Path, failure: error.Error) -> JournalError {
 // Adds README.md's advice for a journal that has lost its end.
 fn shortened(folder: Path, finding: Str) -> JournalError {
   :unavailable(
-    "{finding}. Restore the job's folder from a backup, or remove {log_name}.end and "
+    "{finding}. Restore the job's folder from a backup, or remove {end_name} and "
       + "{last_saved_name} from {folder.display()} and have the lost numbers used again"
   )
 }
@@ -224,75 +230,44 @@ fn garbled(folder: Path, count: Int) -> JournalError {
   )
 }
 
-// Reports that the log has lost its file 0 or 1. An empty one will do, if that one wasn't in use.
-fn missing(folder: Path, ending: Int) -> JournalError {
+// Reports that the log has lost one of its two files. An empty one will do, if that one wasn't in
+// use.
+fn missing(folder: Path, file: LogFile) -> JournalError {
   finding = "a file of its journal is missing"
-  if not (has_all_saved(folder, 1 - ending) catch _ { false }) { return :unavailable(finding) }
+  if not (has_all_saved(folder, file.other()) catch _ { false }) { return :unavailable(finding) }
   :unavailable(
     "{finding}, but the other has every revision that was saved. "
-      + "To go on, make an empty file named {log_name}.{ending} in {folder.display()}"
+      + "To go on, make an empty file named {file.file_name} in {folder.display()}"
   )
 }
 
 // Whether last-saved has a number, and this file of the log has each revision up to it.
-fn has_all_saved(folder: Path, ending: Int) -> Bool fails JournalError {
-  saved = read_last_saved(folder) else return false
+fn has_all_saved(folder: Path, file: LogFile) -> Bool fails io.Error {
+  :counts(saved) = last_saved.read(folder) else return false
   var history = History.new()
-  for record in read_remains(folder, ending).records {
+  for record in file.read(folder).records {
     if not history.replay(record) { break }
   }
 
-  0 < saved <= history.count()
-}
-
-// Returns 0 if no number was noted, as after a first save that failed or one by an older release,
-// and none if the file is damaged.
-fn read_last_saved(folder: Path) -> Int? fails JournalError {
-  // A file that can't be read may have any number, so only a missing one counts as none.
-  claim if succeeds and result is some(number) {
-    (last io.read returned contents and contents.trim().to_int() == number)
-      or io.read failed io.Error { reason: :missing, .. }
-  }
-
-  text = io.read("{folder}/{last_saved_name}") catch e {
-    if e.reason is :missing { return 0 }
-    fail JournalError.unavailable(e.unquoted())
-  }
-
-  if text.trim().to_int() is some(number) and number >= 1 { return number }
-  none
-}
-
-fn write_last_saved(folder: Path, number: Number) fails JournalError {
-  claim if succeeds { io.save(durable: true) returned _ }
-
-  io.save("{folder}/{last_saved_name}", "{number}\n") catch e {
-    fail JournalError.unconfirmed(e.unquoted())
-  }
+  saved <= history.count()
 }
 
 // Returns whether anything was ever written to the job's log, and fails if it has lost a file or
 // all of its bytes. The log finds other damage itself, but would take this for a fresh start.
-fn is_started(folder: Path) -> Bool fails JournalError {
-  sizes = [file_size(folder, "{log_name}.0"), file_size(folder, "{log_name}.1")]
+fn is_started(folder: Path) -> Bool {
+  sizes = LogFile.all.map(file => file_size(folder, file.file_name))
   has_bytes = sizes.any(size => (size else 0) > 0)
-  was_closed = file_size(folder, "{log_name}.end") is not none
+  was_closed = has_file(folder, end_name)
 
   // A first save makes both files, then writes to them, and notes the log's end last. So a crash
   // can only leave a file missing, or both empty, while there are no bytes and no note.
   if not has_bytes and not was_closed { return false }
-  if sizes.find(none) is some(ending) { fail missing(folder, ending) }
+  if sizes.find(none) is some(index) { fail missing(folder, LogFile.all[index]) }
   if not has_bytes {
     fail JournalError.unavailable("its journal has been emptied")
   }
 
   true
-}
-
-// Returns none if the journal has no such file.
-fn file_size(folder: Path, file: Str) -> Int? fails JournalError {
-  stat = io.stat("{folder}/{file}") catch e { fail JournalError.unavailable(e.unquoted()) }
-  stat?.size
 }
 
 // If the folders are already there, as after a save that failed, each call syncs only the deepest.
