@@ -3,7 +3,6 @@ pub module
 
 import error
 import io
-import system
 import tasks
 import geometry/job { Name }
 import geometry/plan { Plan }
@@ -11,7 +10,7 @@ import server/wal
 import ./history { History, Number, Revision }
 import ./job_folder { LogFile, end_name, file_size, has_file, last_saved_name, log_name }
 import ./last_saved
-import ./remains { Remains }
+import ./rescue { Rescue }
 
 const lost_end = "its journal has lost its end"
 
@@ -28,14 +27,8 @@ fn Saved.number(self) -> Number {
   }
 }
 
-// What's whole in a log that was cut within its copy, which remains.stet describes.
-data Rescue {
-  records: List<List<u8>>,
-  source: LogFile,  // the file that has them
-}
-
 // With a rescue, the log can't be opened until it has been rebuilt.
-data Replayed { count: Int, rescue: Rescue? }
+data Replayed { count: Int, rescued: Rescue? }
 
 // Saves `plan` as the job's next revision, unless it's the same as the latest.
 pub fn save(data: Path, name: Name, plan: Plan) -> Saved fails JournalError {
@@ -52,8 +45,8 @@ pub fn save(data: Path, name: Name, plan: Plan) -> Saved fails JournalError {
 
   // Opening a log repairs it, which would hide the damage and reuse numbers.
   claim before wal.open_existing(_, _, _) { replay_checked returned _ }
-  claim before rebuild(_, rescue) {
-    last replay_checked returned replayed and replayed.rescue == rescue
+  claim before rescue.rebuild(_, rescued) {
+    last replay_checked returned replayed and replayed.rescued == rescued
   }
 
   folder: Path = "{data}/{name}.job"
@@ -61,7 +54,15 @@ pub fn save(data: Path, name: Name, plan: Plan) -> Saved fails JournalError {
 
   // The log's own lock refuses a second run, where this one makes it wait.
   _lock = io.lock("{folder}/") catch e { fail JournalError.unavailable(e.unquoted()) }
-  if replay_sound(folder, _ => {}).rescue is some(rescue) { rebuild(folder, rescue) }
+  if replay_sound(folder, _ => {}).rescued is some(rescued) {
+    rescue.rebuild(folder, rescued) catch e {
+      fail JournalError.unavailable(match e {
+        io.Error(failure) => failure.unquoted()
+        error.Error(failure) => failure.operator_message()
+      })
+    }
+  }
+
   var history = History.new()
   var log = wal.open_existing(folder, log_name, record => history.replay(record)) catch e {
     fail log_failure(folder, e)
@@ -112,11 +113,11 @@ fn replay_checked(folder: Path, visit: fn(Revision)) -> Replayed {
       and (noted is :missing or (noted is :counts(number) and result.count >= number))
   }
 
-  var history = History.new(), rescue: Rescue? = none
+  var history = History.new(), rescued: Rescue? = none
   if is_started(folder) {
     wal.read(folder, log_name, record => replay(edit history, record, visit)) catch e {
       if e.cause is not :damaged { fail log_failure(folder, e) }
-      found = find_rescue(folder) else fail log_failure(folder, e)
+      found = rescue.find(folder) else fail log_failure(folder, e)
       for record in found.records {
         if not replay(edit history, record, visit) { fail log_failure(folder, e) }
       }
@@ -126,7 +127,7 @@ fn replay_checked(folder: Path, visit: fn(Revision)) -> Replayed {
         fail shortened(folder, lost_end)
       }
 
-      rescue = found
+      rescued = found
     }
   }
 
@@ -138,67 +139,13 @@ fn replay_checked(folder: Path, visit: fn(Revision)) -> Replayed {
     }
   }
 
-  Replayed { count: history.count(), rescue }
+  Replayed { count: history.count(), rescued }
 }
 
 fn replay(edit history: History, record: [u8], visit: fn(Revision)) -> Bool {
   if not history.replay(record) { return false }
   visit(history.latest else panic("a revision was just replayed"))
   true
-}
-
-// Returns none unless the log's newer file was cut within its copy.
-fn find_rescue(folder: Path) -> Rescue? fails io.Error {
-  (first, second) = (LogFile.first.read(folder), LogFile.second.read(folder))
-  if second.generation > first.generation {
-    rescue_from(:second, newer: second, older: first)
-  } else {
-    rescue_from(:first, newer: first, older: second)
-  }
-}
-
-fn rescue_from(newer_file: LogFile, take newer: Remains, take older: Remains) -> Rescue? {
-  if not newer.is_cut_in_copy { return none }
-
-  // If the save that made the copy was stopped just then, the older file still has the originals.
-  if older.records.size > newer.records.size {
-    return Rescue { records: older.records, source: newer_file.other() }
-  }
-
-  Rescue { records: newer.records, source: newer_file }
-}
-
-// Writes the rescued records to a new log, and puts its files in place of the old one's.
-fn rebuild(folder: Path, rescue: Rescue) fails JournalError {
-  scratch: Path = "{folder}/rebuilding"
-  {
-    io.remove_tree(scratch)
-    with Log = Silent {} {
-      var log = wal.open_blocking(scratch, log_name, _ => false)
-      for record in rescue.records { log.append(record) }
-    }
-
-    // Their source goes last, so one file or the other has them all if this is stopped.
-    for file in [rescue.source.other(), rescue.source] {
-      io.copy_file(file.path(scratch), file.path(folder))
-    }
-
-    io.remove_tree(scratch)
-  } catch e {
-    fail JournalError.unavailable(match e {
-      io.Error(failure) => failure.unquoted()
-      error.Error(failure) => failure.operator_message()
-    })
-  }
-}
-
-// The log would say that it has started an empty journal, which isn't the job's.
-type Silent {}
-
-Silent is Log {
-  fn line(self, _line: LogLine) {}
-  fn record(self, _record: system.LogRecord) {}
-  fn is_enabled(self, _level: system.LogLevel) -> Bool { false }
 }
 
 // The log's own advice for a lost end leaves out last-saved. Only its wording tells that from other
