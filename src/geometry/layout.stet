@@ -5,8 +5,8 @@ import ./grounds
 import ./job { Cabinet, Length, Mm, Settings, ShelfRange }
 import ./part { Hole, HoleKind, Part, PartKind }
 import ./promises
+import ./proofs/holes_apart
 import ./refusal { Refusal }
-import ./spacing
 
 // Returns the cabinet's two sides, and then its doors.
 pub fn lay_out(settings: Settings, cabinet: Cabinet) -> List<Part> fails Refusal {
@@ -26,7 +26,7 @@ pub fn lay_out(settings: Settings, cabinet: Cabinet) -> List<Part> fails Refusal
   hinges = fitting.moved_hinges(settings, cabinet, asked, hinge_heights(settings, cabinet))
   kept = fitting.kept_levels(settings, cabinet, asked, levels, hinges)
   pins = pin_holes(settings, cabinet, kept)
-  proof spacing.hinges_rise(settings, cabinet, hinges)
+  proof holes_apart.hinges_rise(settings, cabinet, hinges)
   left = if cabinet.hinged is :left | :both { hinges[..] } else { [] }
   right = if cabinet.hinged is :right | :both { hinges[..] } else { [] }
 

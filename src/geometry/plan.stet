@@ -1,4 +1,5 @@
-// Turns a job into boring patterns, or says why it can't be bored.
+// Turns a job into boring patterns, or says why it can't be bored. The claims here are about one
+// plan, and those that compare two are in proofs/.
 pub module
 
 import bytes { Bytes }
@@ -6,13 +7,11 @@ import ./clearance
 import ./grounds
 import ./job { Cabinet, Job, Length, Name, Settings }
 import ./layout
-import ./levels
-import ./needless_fit
-import ./needless_thickness
 import ./part { Part }
 import ./promises
+import ./proofs/holes_apart
+import ./proofs/shelves_kept
 import ./refusal { Refusal }
-import ./spacing
 
 // A job gives no widths, so this stands in for a door's far edge.
 const max_cup_inset: Length = 40
@@ -62,7 +61,7 @@ pub fn plan_job(job: Job) -> Plan fails JobRefused {
   Plan { job, parts: planned }
 }
 
-fn plan_cabinet(settings: Settings, cabinet: Cabinet) -> List<Part> fails Refusal {
+internal fn plan_cabinet(settings: Settings, cabinet: Cabinet) -> List<Part> fails Refusal {
   claim if succeeds { promises.is_sound(settings, cabinet, result) }
   claim if succeeds { grounds.has_room(settings, cabinet) }
   claim if fails refusal { grounds.is_grounded(settings, cabinet, refusal) }
@@ -87,77 +86,9 @@ fn plan_cabinet(settings: Settings, cabinet: Cabinet) -> List<Part> fails Refusa
     fail Refusal.inset_too_large(settings.cup_inset, max_cup_inset)
   }
 
-  proof spacing.holes_are_apart(settings, cabinet, parts)
-  proof levels.shelves_are_kept(settings, cabinet, parts)
+  proof holes_apart.holes_are_apart(settings, cabinet, parts)
+  proof shelves_kept.shelves_are_kept(settings, cabinet, parts)
   parts
-}
-
-// A cabinet that's accepted without `fit` is accepted with it, and has the same parts.
-pub proof fn fit_keeps_what_was_accepted(settings: Settings, fitted: Settings, cabinet: Cabinet) {
-  require not settings.fit, fitted == Settings { ..settings, fit: true }
-  claim if plan_cabinet(settings, cabinet) returns parts { plan_cabinet(fitted, cabinet) == parts }
-
-  if plan_cabinet(settings, cabinet) returns parts {
-    needless_fit.stays_sound(settings, fitted, cabinet, parts)
-    prove grounds.has_room(fitted, cabinet)
-    prove every refusal: Refusal { not grounds.is_grounded(fitted, cabinet, refusal) } by {
-      needless_fit.has_no_grounds(fitted, cabinet, parts, refusal)
-    }
-
-    if plan_cabinet(fitted, cabinet) returns same {
-      needless_fit.is_unique(fitted, cabinet, same, parts)
-    }
-  }
-}
-
-// Giving the job's thickness changes neither whether a cabinet is accepted, nor its parts.
-pub proof fn jobs_thickness_changes_nothing(settings: Settings, plain: Cabinet, own: Cabinet) {
-  require plain.thickness is none, own == Cabinet { ..plain, thickness: settings.thickness }
-  claim if plan_cabinet(settings, plain) returns parts { plan_cabinet(settings, own) == parts }
-  claim if plan_cabinet(settings, own) returns parts { plan_cabinet(settings, plain) == parts }
-
-  alike_are_planned_alike(settings, plain, own)
-  alike_are_planned_alike(settings, own, plain)
-}
-
-proof fn alike_are_planned_alike(settings: Settings, one: Cabinet, other: Cabinet) {
-  require needless_thickness.are_alike(settings, one, other)
-  claim if plan_cabinet(settings, one) returns parts { plan_cabinet(settings, other) == parts }
-
-  if plan_cabinet(settings, one) returns parts {
-    needless_thickness.stays_sound(settings, one, other, parts)
-    prove every refusal: Refusal { not grounds.is_grounded(settings, other, refusal) } by {
-      needless_fit.has_no_grounds(settings, other, parts, refusal)
-    }
-
-    if plan_cabinet(settings, other) returns same {
-      needless_fit.is_unique(settings, other, same, parts)
-    }
-  }
-}
-
-// Whatever else changes in an accepted job's cabinets, such as their thickness, one that's left as
-// it was keeps its parts, and isn't refused.
-pub proof fn cabinets_are_independent(before: Job, after: Job, name: Name, cabinet: Cabinet) {
-  require before.settings == after.settings
-  require before.cabinets.get(name) == cabinet, after.cabinets.get(name) == cabinet
-  claim if plan_job(before) returns was and plan_job(after) returns now {
-    now.parts.get(name) == was.parts.get(name)
-  }
-
-  claim if plan_job(before) returns _ and plan_job(after) fails refused {
-    every (other, _) in refused.cabinets { other != name }
-  }
-
-  if plan_job(before) returns was and was.parts.get(name) is some(parts) {
-    prove every refusal: Refusal { not grounds.is_grounded(before.settings, cabinet, refusal) } by {
-      needless_fit.has_no_grounds(before.settings, cabinet, parts, refusal)
-    }
-
-    if plan_job(after) returns now and now.parts.get(name) is some(same) {
-      needless_fit.is_unique(before.settings, cabinet, same, parts)
-    }
-  }
 }
 
 fn check_edges(parts: [Part]) fails Refusal {

@@ -1,8 +1,8 @@
 // The proof that the rules for placing and refusing holes never let one run into another.
-import ./grounds
-import ./job { Cabinet, Mm, Settings }
-import ./part { Hole, Part }
-import ./promises { fitted_height, hinge_height, is_bored_to_size, is_called_for, overlap }
+import ../grounds
+import ../job { Cabinet, Mm, Settings }
+import ../part { Hole, Part }
+import ../promises { fitted_height, hinge_height, is_bored_to_size, is_called_for, overlap }
 
 pub proof fn holes_are_apart(settings: Settings, cabinet: Cabinet, parts: [Part]) {
   require grounds.has_room(settings, cabinet)
