@@ -70,25 +70,25 @@ internal fn plan_cabinet(settings: Settings, cabinet: Cabinet) -> List<Part> fai
   }
 
   parts = layout.lay_out(settings, cabinet)
-  collisions = clearance.collisions(parts, settings.clearance)
-  if not collisions.is_empty() { fail Refusal.too_close(collisions, settings.clearance) }
-  check_edges(parts)
   thickness = cabinet.board(settings)
-  check_panels(parts, thickness)
-  if cabinet.hinges > 0 and cabinet.overlay > thickness {
-    fail Refusal.overlay_too_large(cabinet.overlay, thickness)
-  }
 
-  emptied = cabinet.shelves.first_where(range => not parts[0].has_pin(range.from, range.to))
-  if emptied is some(range) { fail Refusal.range_emptied(range) }
+  // Only the first kind of fault is named, so the order matters. NOTES.md gives it.
+  check_clearance(parts, settings.clearance)
+  check_edges(parts)
+  check_panels(parts, thickness)
+  check_overlay(cabinet, thickness)
+  check_ranges(cabinet, parts)
   check_depths(parts, thickness)
-  if cabinet.hinges > 0 and settings.cup_inset > max_cup_inset {
-    fail Refusal.inset_too_large(settings.cup_inset, max_cup_inset)
-  }
+  check_cup_inset(settings, cabinet)
 
   proof holes_apart.holes_are_apart(settings, cabinet, parts)
   proof shelves_kept.shelves_are_kept(settings, cabinet, parts)
   parts
+}
+
+fn check_clearance(parts: [Part], least_gap: Length) fails Refusal {
+  collisions = clearance.collisions(parts, least_gap)
+  if not collisions.is_empty() { fail Refusal.too_close(collisions, least_gap) }
 }
 
 fn check_edges(parts: [Part]) fails Refusal {
@@ -127,6 +127,18 @@ fn check_panels(parts: [Part], thickness: Length) fails Refusal {
   }
 }
 
+fn check_overlay(cabinet: Cabinet, thickness: Length) fails Refusal {
+  if cabinet.hinges > 0 and cabinet.overlay > thickness {
+    fail Refusal.overlay_too_large(cabinet.overlay, thickness)
+  }
+}
+
+// Fitting may have left out every level of a shelf range.
+fn check_ranges(cabinet: Cabinet, parts: [Part]) fails Refusal {
+  emptied = cabinet.shelves.first_where(range => not parts[0].has_pin(range.from, range.to))
+  if emptied is some(range) { fail Refusal.range_emptied(range) }
+}
+
 // The settings keep the hole depth below the job's thickness, but not below a cabinet's own.
 fn check_depths(parts: [Part], thickness: Length) fails Refusal {
   claim succeeds == promises.none_goes_through(parts, thickness)
@@ -140,5 +152,11 @@ fn check_depths(parts: [Part], thickness: Length) fails Refusal {
     for hole in part.holes {
       if hole.depth >= thickness { fail Refusal.goes_through(part.kind, hole, thickness) }
     }
+  }
+}
+
+fn check_cup_inset(settings: Settings, cabinet: Cabinet) fails Refusal {
+  if cabinet.hinges > 0 and settings.cup_inset > max_cup_inset {
+    fail Refusal.inset_too_large(settings.cup_inset, max_cup_inset)
   }
 }
