@@ -90,7 +90,7 @@ fn is_blocked(settings: Settings, cabinet: Cabinet, hinges: [Mm], level: Mm) -> 
   claim result == promises.is_blocked(settings, cabinet, level)
 
   pin = Hole(:pin, settings, settings.setback, level)
-  pin.panel_reached(cabinet.height, cabinet.board(settings)) is not none
+  pin.panel_reached(cabinet.height, cabinet.board_thickness(settings)) is not none
     or hinges.any(hinge => fouls(settings, cabinet, hinge, level))
 }
 

@@ -50,7 +50,9 @@ pub data Cabinet {
 pub Cabinet is Json { null_is_none = false }
 
 // Returns the thickness of its panels and doors.
-pub fn Cabinet.board(self, settings: Settings) -> Length { @thickness else settings.thickness }
+pub fn Cabinet.board_thickness(self, settings: Settings) -> Length {
+  @thickness else settings.thickness
+}
 
 pub data Job { settings: Settings = Settings {}, cabinets: Map<Name, Cabinet> }
 

@@ -171,7 +171,7 @@ fn door(kind: PartKind, settings: Settings, cabinet: Cabinet, hinges: [Mm]) -> P
   claim if promises.rise_by(hinges, 350) { promises.is_in_order(result.holes) }
   claim every cup in result.holes { hinges.has(result.bottom + cup.y) }
 
-  bottom = cabinet.board(settings) - cabinet.overlay
+  bottom = cabinet.board_thickness(settings) - cabinet.overlay
   holes = hinges.map(y => Hole(:cup, settings, settings.cup_inset, y - bottom))
   Part { kind, height: cabinet.height - bottom * 2, width: none, bottom, holes }
 }

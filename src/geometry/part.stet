@@ -25,6 +25,8 @@ pub table PartKind | label: Str   | is_left: Bool {
   right_door       | "right-door" | false
 }
 
+pub fn PartKind.is_door(self) -> Bool { self is :left_door | :right_door }
+
 pub data Part {
   kind: PartKind,
   height: Mm,
@@ -34,6 +36,11 @@ pub data Part {
 }
 
 pub Part is Bytes
+
+// Takes the parts of one cabinet. Both sides have the same pin holes, so this one shows its levels.
+pub fn left_side_of(parts: [Part]) -> read Part {
+  parts.first_where(part => part.kind is :left_side) else panic("every cabinet has a left side")
+}
 
 // Whether it has a pin hole at one of these heights, or between them.
 pub fn Part.has_pin(self, from: Mm, to: Mm) -> Bool {

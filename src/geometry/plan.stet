@@ -7,7 +7,7 @@ import ./clearance
 import ./grounds
 import ./job { Cabinet, Job, Length, Name, Settings }
 import ./layout
-import ./part { Part }
+import ./part { Part, left_side_of }
 import ./promises
 import ./proofs/holes_apart
 import ./proofs/shelves_kept
@@ -70,7 +70,7 @@ internal fn plan_cabinet(settings: Settings, cabinet: Cabinet) -> List<Part> fai
   }
 
   parts = layout.lay_out(settings, cabinet)
-  thickness = cabinet.board(settings)
+  thickness = cabinet.board_thickness(settings)
 
   // Only the first kind of fault is named, so the order matters. NOTES.md gives it.
   check_clearance(parts, settings.clearance)
@@ -118,7 +118,7 @@ fn check_panels(parts: [Part], thickness: Length) fails Refusal {
   }
 
   for part in parts {
-    if part.kind is :left_door | :right_door { continue }
+    if part.kind.is_door() { continue }
     for hole in part.holes {
       if hole.panel_reached(part.height, thickness) is some(panel) {
         fail Refusal.under_panel(part.kind, hole, panel)
@@ -135,7 +135,8 @@ fn check_overlay(cabinet: Cabinet, thickness: Length) fails Refusal {
 
 // Fitting may have left out every level of a shelf range.
 fn check_ranges(cabinet: Cabinet, parts: [Part]) fails Refusal {
-  emptied = cabinet.shelves.first_where(range => not parts[0].has_pin(range.from, range.to))
+  side = left_side_of(parts)
+  emptied = cabinet.shelves.first_where(range => not side.has_pin(range.from, range.to))
   if emptied is some(range) { fail Refusal.range_emptied(range) }
 }
 

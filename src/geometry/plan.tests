@@ -235,7 +235,7 @@ test "and it says where the panels lie" {
 
 test "a board that its holes would go through is refused, and one that's a tenth thicker isn't" {
   thin = Cabinet { ..base, overlay: 0, thickness: each<Length>(13, 12, 0) }
-  through = "is 13.0 deep, and would go through the thickness {thin.board(Settings {})}"
+  through = "is 13.0 deep, and would go through the thickness {thin.board_thickness(Settings {})}"
   expect verdict(thin) == "the shelf-pin hole at x=37.0 y=224.0 on left-side {through}"
   expect verdict(Cabinet { ..thin, shelves: [], hinged: :right })
     == "the plate screw at x=37.0 y=64.0 on right-side {through}"
