@@ -1,6 +1,7 @@
 // What the setting `fit` does: it fits the shelf pins and the hinges around each other. Heights are
 // on the side. What's still in the way afterwards is refused in plan.stet.
 import ./clearance
+import ./hinge_holes
 import ./job { Cabinet, Mm, Settings }
 import ./part { Hole, HoleKind }
 import ./promises
@@ -105,11 +106,8 @@ fn clears(settings: Settings, cabinet: Cabinet, hinge: Mm, asked: [Mm]) -> Bool 
 fn fouls(settings: Settings, cabinet: Cabinet, hinge: Mm, level: Mm) -> Bool {
   claim result == promises.fouls(settings, cabinet, hinge.units, level.units)
 
-  holes = [
-    Hole(:cup, settings, settings.cup_inset, hinge),
-    Hole(:plate, settings, settings.plate_setback, hinge - 16),
-    Hole(:plate, settings, settings.plate_setback, hinge + 16),
-  ]
+  [lower, upper] = hinge_holes.screws(settings, hinge)
+  holes = [hinge_holes.cup(settings, hinge), lower, upper]
   pins = [
     Hole(:pin, settings, settings.setback, level),
     Hole(:pin, settings, cabinet.depth - settings.setback, level),

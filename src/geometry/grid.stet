@@ -2,8 +2,17 @@
 import ./job { Length, Mm, ShelfRange }
 
 pub const pitch: Mm = 32
+pub const half_pitch: Mm = 16
 
+// The spec functions spell out the pitch and its half, in tenths, so that they check those above.
 pub spec fn is_on_grid(system_line: Mm, y: Mm) -> Bool { (y.units - system_line.units) % 320 == 0 }
+
+spec fn is_midpoint(system_line: Mm, y: Mm) -> Bool {
+  (y.units - 160 - system_line.units) % 320 == 0
+}
+
+// Of heights that are a pitch apart, `found` is the nearest to `y`, or the lower one in a tie.
+spec fn is_nearest(found: Mm, y: Mm) -> Bool { y.units - 160 <= found.units < y.units + 160 }
 
 pub spec fn is_in_range(ranges: [ShelfRange], y: Mm) -> Bool {
   any range in ranges { range.from <= y <= range.to }
@@ -36,15 +45,15 @@ pub fn heights_in(system_line: Length, ranges: [ShelfRange]) -> List<Mm> {
 // Returns the height nearest to `y` that's halfway between two grid lines, or the lower of two
 // that are equally near.
 pub fn nearest_midpoint(system_line: Length, y: Mm) -> Mm {
-  claim is_on_grid(system_line, result - 16) and y - 16 <= result < y + 16
+  claim is_midpoint(system_line, result) and is_nearest(result, y)
 
   line_above = system_line + pitch * (y - system_line).units.ceil_div(pitch.units)
-  line_above - 16
+  line_above - half_pitch
 }
 
 // Returns the grid line nearest to `y`, or the lower of two that are equally near.
 pub fn nearest_line(system_line: Length, y: Length) -> Mm {
-  claim is_on_grid(system_line, result) and y - 16 <= result < y + 16
+  claim is_on_grid(system_line, result) and is_nearest(result, y)
 
-  nearest_midpoint(system_line, y - 16) + 16
+  nearest_midpoint(system_line, y - half_pitch) + half_pitch
 }

@@ -2,6 +2,7 @@
 import ./fitting
 import ./grid
 import ./grounds
+import ./hinge_holes
 import ./job { Cabinet, Length, Mm, Settings, ShelfRange }
 import ./part { Hole, HoleKind, Part, PartKind }
 import ./promises
@@ -160,8 +161,7 @@ fn side(kind: PartKind, settings: Settings, cabinet: Cabinet, pins: [Hole], hing
           and bored.y.units <= hinges[at - 1].units + 160)
     }
 
-    holes.push(Hole(:plate, settings, settings.plate_setback, y - 16))
-    holes.push(Hole(:plate, settings, settings.plate_setback, y + 16))
+    holes.extend(hinge_holes.screws(settings, y))
   }
 
   Part { kind, height: cabinet.height, width: cabinet.depth, bottom: 0, holes }
@@ -172,6 +172,6 @@ fn door(kind: PartKind, settings: Settings, cabinet: Cabinet, hinges: [Mm]) -> P
   claim every cup in result.holes { hinges.has(result.bottom + cup.y) }
 
   bottom = cabinet.board_thickness(settings) - cabinet.overlay
-  holes = hinges.map(y => Hole(:cup, settings, settings.cup_inset, y - bottom))
+  holes = hinges.map(y => hinge_holes.cup(settings, y - bottom))
   Part { kind, height: cabinet.height - bottom * 2, width: none, bottom, holes }
 }
