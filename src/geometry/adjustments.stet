@@ -5,7 +5,7 @@ pub module
 import ./grid
 import ./job { Cabinet, Mm, Settings }
 import ./layout
-import ./part { Part, left_side_of }
+import ./part { Part, has_level }
 
 // Heights on the side.
 pub data Move { from: Mm, to: Mm }
@@ -25,9 +25,8 @@ pub fn of(settings: Settings, cabinet: Cabinet, parts: [Part]) -> Adjustments {
   // A pair of doors have their cups at the same heights, so either will do.
   any_door = parts.first_where(part => part.kind.is_door())
   hinges = if any_door is some(door) { moved_hinges(settings, cabinet, door) } else { [] }
-  side = left_side_of(parts)
   in_ranges = grid.heights_in(settings.system_line, cabinet.shelves)
-  Adjustments { shelves, hinges, left_out: in_ranges.filter(y => not side.has_pin(y, y)) }
+  Adjustments { shelves, hinges, left_out: in_ranges.filter(y => not has_level(parts, y, y)) }
 }
 
 fn moved_hinges(settings: Settings, cabinet: Cabinet, door: Part) -> List<(Int, Move)> {

@@ -37,14 +37,15 @@ pub data Part {
 
 pub Part is Bytes
 
-// Takes the parts of one cabinet. Both sides have the same pin holes, so this one shows its levels.
-pub fn left_side_of(parts: [Part]) -> read Part {
-  parts.first_where(part => part.kind is :left_side) else panic("every cabinet has a left side")
+// Whether it has a pin hole at one of these heights, or between them.
+fn Part.has_pin(self, from: Mm, to: Mm) -> Bool {
+  @holes.any(hole => hole.kind is :pin and from <= hole.y <= to)
 }
 
-// Whether it has a pin hole at one of these heights, or between them.
-pub fn Part.has_pin(self, from: Mm, to: Mm) -> Bool {
-  @holes.any(hole => hole.kind is :pin and from <= hole.y <= to)
+// Whether a cabinet's parts have a level at one of these heights, or between them. Both sides have
+// the same pin holes, so one is enough to look at.
+pub fn has_level(parts: [Part], from: Mm, to: Mm) -> Bool {
+  parts.any(part => part.kind is :left_side and part.has_pin(from, to))
 }
 
 // Whether the whole of the hole is inside the part's edges.

@@ -7,7 +7,7 @@ import ./clearance
 import ./grounds
 import ./job { Cabinet, Job, Length, Name, Settings }
 import ./layout
-import ./part { Part, left_side_of }
+import ./part { Part, has_level }
 import ./promises
 import ./proofs/holes_apart
 import ./proofs/shelves_kept
@@ -135,8 +135,7 @@ fn check_overlay(cabinet: Cabinet, thickness: Length) fails Refusal {
 
 // Fitting may have left out every level of a shelf range.
 fn check_ranges(cabinet: Cabinet, parts: [Part]) fails Refusal {
-  side = left_side_of(parts)
-  emptied = cabinet.shelves.first_where(range => not side.has_pin(range.from, range.to))
+  emptied = cabinet.shelves.first_where(range => not has_level(parts, range.from, range.to))
   if emptied is some(range) { fail Refusal.range_emptied(range) }
 }
 
