@@ -1,39 +1,26 @@
 #!/bin/sh
 # Runs each command that reads a cabinet's own thickness on a job with many cabinets.
 set -eu
+. "$(dirname "$0")/helpers.sh"
 
-# Prints a fitted job of 2,000 pantries, each of which ends with the fields in $1.
-pantries() {
-  awk -v fields="$1" 'BEGIN {
-    printf "{\"settings\": {\"fit\": true}, \"cabinets\": {"
-    for (i = 1; i <= 2000; i++) {
-      printf "%s\"p%d\": {\"height\": 2100, \"depth\": 560, ", (i > 1 ? "," : ""), i
-      printf "\"overlay\": 10, \"hinges\": 3, \"shelves\": [{\"from\": 0, \"to\": 2100}]%s}\n", fields
-    }
-    print "}}"
-  }'
-}
-
-expect_each() {
-  found=$(grep -c -- "$1" "$2")
-  [ "$found" = 2000 ] || { echo "expected 2000 of '$1' in $2, but found $found"; exit 1; }
-}
+pantry='"depth": 560, "overlay": 10, "shelves": [{"from": 0, "to": 2100}]'
+fit='"fit": true'
 
 # The thick board's bottom panel takes the level at 32.
-pantries '' > plain.json
-pantries ', "thickness": 29.5' > thick.json
+pantries 2000 "$pantry" "$fit" > plain.json
+pantries 2000 "$pantry"', "thickness": 29.5' "$fit" > thick.json
 "$PROGRAM" explain thick.json > explained
-expect_each 'left out 0.0, 32.0, 64.0,' explained
+expect_count 2000 'left out 0.0, 32.0, 64.0,' explained
 "$PROGRAM" save larders plain.json
 "$PROGRAM" save larders thick.json
 "$PROGRAM" diff larders 1 2 > changes
-expect_each 'thickness unset -> 29.5$' changes
-expect_each '^+ PART .* left-door 2061.0 -$' changes
+expect_count 2000 'thickness unset -> 29.5$' changes
+expect_count 2000 '^+ PART .* left-door 2061.0 -$' changes
 "$PROGRAM" show larders > shown
-expect_each '"thickness": 29.5$' shown
+expect_count 2000 '"thickness": 29.5$' shown
 
-pantries ', "thickness": 12' > thin.json
+pantries 2000 "$pantry"', "thickness": 12' "$fit" > thin.json
 code=0
 "$PROGRAM" preview thin.json 2> refusal || code=$?
 [ "$code" = 1 ]
-expect_each 'would go through the thickness 12.0$' refusal
+expect_count 2000 'would go through the thickness 12.0$' refusal

@@ -2,28 +2,14 @@
 # Runs each command on a job with many cabinets, on one with many revisions, and on the tallest
 # cabinet that a job file can hold, with and without fit.
 set -eu
+. "$(dirname "$0")/helpers.sh"
 
-# Prints a job of $1 pantries of depth $2.
-pantries() {
-  awk -v count="$1" -v depth="$2" 'BEGIN {
-    printf "{\"cabinets\": {"
-    for (i = 1; i <= count; i++) {
-      printf "%s\"p%d\": {\"height\": 2100, \"depth\": %d, ", (i > 1 ? "," : ""), i, depth
-      printf "\"overlay\": 16, \"hinges\": 3, \"hinged\": \"both\", \"shelves\": "
-      printf "[{\"from\": 300, \"to\": 960}, {\"from\": 1140, \"to\": 1800}]}\n"
-    }
-    print "}}"
-  }'
-}
-
-expect_count() {
-  found=$(grep -c -- "$2" "$3")
-  [ "$found" = "$1" ] || { echo "expected $1 of '$2' in $3, but found $found"; exit 1; }
-}
+doors='"overlay": 16, "hinged": "both"'
+pantry="$doors"', "shelves": [{"from": 300, "to": 960}, {"from": 1140, "to": 1800}]'
 
 # A pantry has 4 rows of 42 pins, 12 screws and 6 cups. A new depth moves its 2 back rows.
-pantries 5000 560 > first.json
-pantries 5000 600 > second.json
+pantries 5000 "$pantry, \"depth\": 560" > first.json
+pantries 5000 "$pantry, \"depth\": 600" > second.json
 "$PROGRAM" save hotel first.json
 "$PROGRAM" save hotel second.json
 "$PROGRAM" print hotel 1 > printed
@@ -35,7 +21,7 @@ expect_count $((5000 * 84)) '^+ HOLE' changes
 tail -n +2 printed | cmp - previewed
 
 for depth in $(seq 401 600); do
-  pantries 20 "$depth" > next.json
+  pantries 20 "$pantry, \"depth\": $depth" > next.json
   "$PROGRAM" save house next.json > /dev/null
 done
 "$PROGRAM" history house > listed
@@ -72,8 +58,8 @@ code=0
 expect_count 900 'is closer than' refusal
 
 # With fit, each pantry's shelf moves its middle hinge, and its one range loses 8 levels.
-pantries 5000 560 | sed -e '1s/^{/{"settings": {"fit": true}, /' \
-  -e 's/\[{"from": 300.*\]/[{"from": 0, "to": 2100}], "shelves_at": [1030]/' > fitted.json
+shelves='"shelves": [{"from": 0, "to": 2100}], "shelves_at": [1030]'
+pantries 5000 "$doors, $shelves, \"depth\": 560" '"fit": true' > fitted.json
 "$PROGRAM" explain fitted.json > explained
 expect_count 5000 'hinge 2 moved from 1040.0 to 1072.0$' explained
 expect_count 5000 'left out 0.0, 64.0, 96.0, 1056.0, 1088.0, 2016.0, 2048.0, 2080.0$' explained
