@@ -1,5 +1,5 @@
 import geometry/job { Hinged, Job, ShelfRange }
-import geometry/model
+import geometry/model { Sketch }
 import geometry/plan
 
 const base = Cabinet {
@@ -88,7 +88,7 @@ test "a cabinet that comes or goes is shown with all of its parts" {
   ]
 }
 
-// There are few names, so that two sketches often have a cabinet in common.
+// There are few names, so that two jobs often have a cabinet in common.
 type Slot = a | b
 
 type Edit =
@@ -102,14 +102,15 @@ type Edit =
   | right_hung
   | two_doors
 
-type Sketch {
+// A job whose cabinets are each `base` with some edits, none of which gets it refused.
+type EditedJob {
   cabinets: List<(Slot, List<Edit>)>,
   has_shallow_holes: Bool,
   has_moved_grid: Bool,
   fit: Bool,
 }
 
-fn Sketch.plan(self) -> Plan {
+fn EditedJob.plan(self) -> Plan {
   var cabinets = Map<Name, Cabinet>(), settings = Settings { fit: @fit }
   if @has_shallow_holes { settings.hole_depth = 10 }
   if @has_moved_grid { settings.system_line = 9.5 }
@@ -158,14 +159,14 @@ fn expect_just_the_changes(first: Plan, second: Plan) {
 }
 
 test "a diff has just the lines that one printed revision has and the other lacks" (
-  first: Sketch,
-  second: Sketch,
+  first: EditedJob,
+  second: EditedJob,
 ) {
   expect_just_the_changes(first.plan(), second.plan())
 }
 
 // Leaves out the cabinets that would be refused.
-fn plan_for(sketch: model.Sketch, settings: Settings) -> Plan {
+fn plan_for(sketch: Sketch, settings: Settings) -> Plan {
   var cabinets = List<(Name, Cabinet)>()
   for (name, hinges, hinged) in [
     ("open", 0, Hinged.left),
@@ -180,7 +181,10 @@ fn plan_for(sketch: model.Sketch, settings: Settings) -> Plan {
   plan_of(cabinets, settings)
 }
 
-test "so does a diff between any two shops' settings" (first: model.Sketch, second: model.Sketch) {
+test "a diff between any two shops' settings has just the lines that differ" (
+  first: Sketch,
+  second: Sketch,
+) {
   before = plan_for(first, first.settings())
   expect_just_the_changes(before, plan_for(first, second.settings()))
   expect_just_the_changes(before, plan_for(second, first.settings()))

@@ -68,7 +68,7 @@ test "a shop whose last-saved is damaged is told to remove it, and has every rev
   })
 }
 
-test "one that has lost the log's unused file is told to make an empty one" with scenarios {
+test "a shop that has lost the log's unused file is told to make an empty one" with scenarios {
   with_tool(() => {
     for room in 1..=3 { expect save_room(room).exit_code == 0 }
     spoil("revisions.1", :removed)

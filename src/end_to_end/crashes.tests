@@ -19,7 +19,8 @@ test "whatever fails, a job's first revision is saved whole or not at all" with 
   )
 }
 
-test "whatever fails, a later one is too, and the one before it stays as it was" with scenarios {
+test "whatever fails, a later revision is saved whole or not at all, and the one before it stays"
+    with scenarios {
   set_time_limit(120s)
   with_kitchen(() => {
     check_all_or_nothing(

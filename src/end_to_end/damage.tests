@@ -137,7 +137,8 @@ test "whatever befalls the log's three files, a saved revision is there or its l
   })
 }
 
-test "so it is when a save was interrupted and repeated, and then the power failed" with scenarios {
+test "a revision is there or its loss is reported, after a repeated save, a power cut and a cut log"
+    with scenarios {
   set_time_limit(120s)
   with_kitchen(() => {
     simulate(() => { _ = run_command("save kitchen deeper") })

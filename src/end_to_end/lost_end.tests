@@ -99,7 +99,8 @@ test "whatever a journal has been through, one that loses its end keeps each who
 
 // The full disk makes the interrupted save begin by copying the log, which leaves both files in use
 // for a moment.
-test "and so does one whose save was interrupted at any step, and perhaps repeated" with scenarios {
+test "a journal that loses its end after an interrupted save keeps each whole revision"
+    with scenarios {
   set_time_limit(120s)
   with_tool(() => {
     for room in 1..=2 { expect save_room(room).exit_code == 0 }
@@ -152,7 +153,8 @@ test "whatever fails, the save that mends a cut copy keeps the revisions that we
   })
 }
 
-test "it takes its turn with other commands" (other: Concurrent) with scenarios {
+test "the save that mends a cut copy takes its turn with other commands" (other: Concurrent)
+    with scenarios {
   set_time_limit(120s)
   with_tool(() => {
     cut_copy(1)

@@ -158,7 +158,7 @@ test "a revision prints, shows and compares as it did, whatever the rules now re
 }
 
 // The last release before `shelves_at` and `fit` saved `study` as revision 1.
-test "an older release's job shows as it did, and is unchanged until a new field is"
+test "an older release's job shows as it did, and is unchanged until fit or shelves_at is set"
     with scenarios {
   with_tool(() => {
     install_sample("study")

@@ -71,7 +71,7 @@ test "diff compares any two revisions, in either direction" with scenarios {
   })
 }
 
-test "a diff names the new fields, and shows the holes that fitting changed" with scenarios {
+test "a diff names fit and shelves_at, and shows the holes that fitting changed" with scenarios {
   with_tool(() => {
     expect run_on("save study", study).stdout == "saved study revision 1\n"
     expect run_on("save study", with_fit(with_shelves_at(study, "[450]")))

@@ -15,12 +15,12 @@ test "an inner hinge takes the shortest move that clears the asked levels, downw
   expect middle_hinge([352, 416, 448, 480, 512]) == 560
 }
 
-test "it stays if no move of up to 96 will do, or without the setting" {
+test "an inner hinge stays if no move of up to 96 will do, or without fit" {
   expect middle_hinge([352, 416, 480, 544]) == 464
   expect middle_hinge([448], Settings {}) == 464
 }
 
-test "its screws count as well as its cup, against the back row too" {
+test "an inner hinge moves for its screws as well as its cup, and for the back row too" {
   // At this clearance, a cup clears a level 48 away, but a screw doesn't clear one 32 above it.
   wide = Settings { fit: true, clearance: 27.1 }
   expect middle_hinge([512], Settings { ..wide, clearance: 27 }) == 464

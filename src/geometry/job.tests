@@ -29,7 +29,7 @@ test "the defaults are those in README.md" {
   }
 }
 
-test "a mistake is refused, with its place" {
+test "a mistake in a job file is refused, with its place" {
   expect complaint(job_file(base.replace("560.5", "560.55")))
     == "cabinets.base.depth: must have at most 1 digits after the point"
   expect complaint(job_file(base.replace("720", each("-720", "10000.1"))))
@@ -79,7 +79,7 @@ test "a cabinet's own thickness is a length, and leaves the job's as it is" {
     .starts_with("cabinets.base.thickness: ")
 }
 
-test "it's written last, even if it's the job's" {
+test "a cabinet's own thickness is written last, even if it's the job's" {
   expect shown(job_file(`"thickness": 18, ` + base))
     .ends_with(`"hinged":"left","thickness":18.0}}}`)
   expect shown(job_file(`"thickness": 25, "shelves_at": [450], ` + base))

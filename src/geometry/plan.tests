@@ -204,7 +204,7 @@ test "an asked level isn't left out for a panel or a hinge, even inside a range"
     == verdict(Cabinet { ..wall, shelves_at: [96] })
 }
 
-test "faults of ranges, rows and crowding come before fitting, and an emptied range comes last" {
+test "bad ranges, rows and crowding come before fitting, and an emptied range after the overlay" {
   cabinet = Cabinet { ..wall, shelves: [behind_hinge] }
   expect verdict(Cabinet { ..cabinet, height: 480 }, fitted).ends_with("runs past the top")
   expect verdict(Cabinet { ..cabinet, depth: 79 }, fitted).starts_with("it's too shallow")
@@ -223,7 +223,7 @@ test "a cabinet's own thickness bounds its overlay, whether it's more or less th
     == "the overlay 17.0 is more than the thickness 16.0"
 }
 
-test "and it says where the panels lie" {
+test "a cabinet's own thickness says where its panels lie" {
   expect verdict(Cabinet { ..open, height: 400, thickness: 29.5 })
     == "the shelf-pin hole at x=37.0 y=32.0 on left-side would run into the bottom panel"
   expect verdict(Cabinet { ..open, height: 400, thickness: 29.4 }, Settings { thickness: 40 })
@@ -259,7 +259,7 @@ test "too thin a board is named only if there's no other fault" {
   expect verdict(Cabinet { ..thin, shelves: [behind_hinge] }, fitted).ends_with("no level left")
 }
 
-test "too large a cup inset comes after even that, on whichever side the door hangs" {
+test "too large a cup inset is named after too thin a board, on whichever side the door hangs" {
   slipped = Settings { cup_inset: 225 }
   door = Cabinet { ..base, overlay: 10, hinged: each(Hinged.all) }
   expect verdict(door, slipped) == "the cup inset 225.0 is more than 40.0"
@@ -330,11 +330,14 @@ test "a shop's cabinet is refused just when a model refuses it, and else has the
   }
 }
 
-test "so is any cabinet that a job file can hold" (settings: Settings, cabinet: Cabinet) {
+test "the planner agrees with the model on any cabinet that a job file can hold" (
+  settings: Settings,
+  cabinet: Cabinet,
+) {
   expect_as_model(settings, cabinet)
 }
 
-test "so is each height of a short cabinet, with each number of hinges that might fit" {
+test "the planner agrees with the model on each height of a short cabinet, with 1 to 10 hinges" {
   for tenths in 7000..7330 {
     for hinges in 1..=10 {
       expect_as_model(
@@ -345,7 +348,7 @@ test "so is each height of a short cabinet, with each number of hinges that migh
   }
 }
 
-test "so is each place of the grid, with pins or screws near the panels" {
+test "the planner agrees with the model on each place of the grid, with holes near the panels" {
   for tenths in 0..320 {
     settings = Settings { system_line: model.length(tenths), hinge_offset: 40 }
     expect_as_model(settings, Cabinet { ..base, hinged: :right })
@@ -361,7 +364,7 @@ test "so is each place of the grid, with pins or screws near the panels" {
 type Line = Int where 4 <= it <= 24
 type Lines = List<Line> where it.size <= 6
 
-test "so is a cabinet whose inner hinges are crowded by asked levels and by each other" (
+test "the planner agrees with the model when asked levels and other hinges crowd the inner hinges" (
   lines: Lines,
   clearance: model.Gap,
 ) {

@@ -16,7 +16,9 @@ fn write_log(records: [Record]) {
   wal.crashed(log)
 }
 
-test "it reads the records that the log wrote, through each generation" (drawn: List<Record>) {
+test "a log's file gives the records that the log wrote, through each generation" (
+  drawn: List<Record>,
+) {
   awkward: List<Record> = [List.filled_by(256, byte => u8(byte)), List.filled(5000, u8(0))]
   var records = List<Record>()
   for generation in 1..=3 {
@@ -61,4 +63,4 @@ test "a copy that's damaged before a cut isn't taken for one that's only cut" {
   }
 }
 
-test "no file makes it panic" (file: List<u8>) { _ = of(file) }
+test "no file makes the reader of a log's remains panic" (file: List<u8>) { _ = of(file) }
