@@ -4,6 +4,8 @@ import ../main { failed_with, printed, run_on, with_kitchen, with_tool }
 import ./helpers/jobs { fitted_job, wall, with_shelves_at }
 import ./helpers/spoiling { journal_contents }
 
+const example: Str = embed "../../examples/fitted.json"
+
 test "with fit, a range makes way for a hinge, on both sides" with scenarios {
   with_tool(() => {
     cabinet = `"height": 900, "hinges": 3, "shelves": [{"from": 400, "to": 530}]`
@@ -83,6 +85,17 @@ test "explain tells each cabinet's shelves, hinges and lost levels" with scenari
       pantry: hinge 2 moved from 720.0 to 624.0
       pantry: hinge 3 moved from 1360.0 to 1424.0
       pantry: left out 608.0, 640.0
+
+      """)
+  })
+}
+
+test "explain prints what README.md shows for its example" with scenarios {
+  with_tool(() => {
+    expect run_on("explain", example) == printed("""
+      wall: shelf 450.0 is bored at 448.0
+      wall: hinge 2 moved from 464.0 to 496.0
+      wall: left out 480.0, 512.0
 
       """)
   })
