@@ -152,7 +152,7 @@ left and right parts are mirror images, and y is from the part's bottom edge. `d
 designer changed, and marks with `-` and `+` the PART and HOLE lines that only one revision has.
 
 ## What's proved
-Stet's prover has shown that these rules hold for all inputs, and not just for some that were tried.
+A proof covers every input, where a test covers only those that it tries.
 
 These hold for every job that the planner accepts, whatever its settings, with each cabinet judged
 by its own thickness if it gives one:
